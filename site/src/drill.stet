@@ -1,0 +1,65 @@
+// A drill is the list of taps that were made in it. Everything else is worked out from that list,
+// so nothing can be left behind when a tap is taken back.
+import json { Json }
+import ./systems { System }
+
+// What can be borrowed, from the hardest to replace to the easiest.
+pub type Item = key | password | document | installer
+
+pub type Tap = restored(System) | borrowed(System, Item)
+pub data Entry { tap: Tap, at: Moment }
+
+pub type Drill { pub readonly entries: List<Entry> }
+  // No system is ever recorded as restored twice.
+  claim every system in System.all { @entries.count(entry => entry.tap == :restored(system)) <= 1 }
+
+pub Drill is Json
+
+pub fn Drill.new() -> Drill {
+  claim result.entries.is_empty()
+
+  Drill { entries: [] }
+}
+
+pub fn Drill.times(self, tap: Tap) -> Int { @entries.count(entry => entry.tap == tap) }
+
+pub fn Drill.is_restored(self, system: System) -> Bool { @times(:restored(system)) > 0 }
+
+pub fn Drill.has_borrowed(self, system: System) -> Bool {
+  claim result == any item: Item { @times(:borrowed(system, item)) > 0 }
+
+  Item.all.any(item => @times(:borrowed(system, item)) > 0)
+}
+
+pub fn Drill.last_tap(self) -> Tap? { @entries.last()?.tap }
+
+// Restoring a system that's running already leaves no entry, so Undo is never spent on a tap that
+// did nothing.
+pub fn Drill.after_tap(self, tap: Tap, at: Moment) -> Drill {
+  spec is_repeat = tap is :restored(_) and @entries.any(entry => entry.tap == tap)
+  claim if is_repeat { result == self } else { result.entries == @entries + [Entry { tap, at }] }
+
+  if tap is :restored(system) and @is_restored(system) { return self }
+  Drill { entries: @entries + [Entry { tap, at }] }
+}
+
+pub fn Drill.after_undo(self) -> Drill {
+  if @entries.is_empty() { return self }
+  Drill { entries: @entries[..@entries.size - 1] }
+}
+
+pub proof fn restoring_twice_is_restoring_once(
+  before: Drill,
+  system: System,
+  at: Moment,
+  later: Moment,
+) {
+  spec once = before.after_tap(:restored(system), at)
+  claim once.after_tap(:restored(system), later) == once
+}
+
+// Undo puts back the very drill that there was before the tap, and so both of its scores.
+pub proof fn undo_reverses_one_tap(before: Drill, tap: Tap, at: Moment) {
+  spec after = before.after_tap(tap, at)
+  claim if after != before { after.after_undo() == before }
+}
