@@ -38,6 +38,9 @@ pub fn Drill.last_tap(self) -> Tap? { @entries.last()?.tap }
 pub fn Drill.after_tap(self, tap: Tap, at: Moment) -> Drill {
   spec is_repeat = tap is :restored(_) and @entries.any(entry => entry.tap == tap)
   claim if is_repeat { result == self } else { result.entries == @entries + [Entry { tap, at }] }
+  claim every system: System {
+    result.is_restored(system) == (@is_restored(system) or tap == :restored(system))
+  }
 
   if tap is :restored(system) and @is_restored(system) { return self }
   Drill { entries: @entries + [Entry { tap, at }] }

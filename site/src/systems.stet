@@ -43,6 +43,9 @@ pub fn System.number(self) -> Int { Int(self) + 1 }
 
 // Whether this system is `other`, or relies on it through any number of wires.
 pub fn System.rests_on(self, other: System) -> Bool {
+  claim terminates
+  decreases Int(self)
+
   self == other or needs(self).any(need => need.rests_on(other))
 }
 

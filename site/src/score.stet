@@ -1,0 +1,105 @@
+// The two scores, and where each system stands in them.
+import ./drill { Drill, Item, Tap }
+import ./systems { System, needs }
+
+pub type Standing =
+  | down      // It isn't restored yet, and nothing has been borrowed that would count against it.
+  | waiting   // It's restored, but something that it relies on isn't.
+  | real      // It would really have come back.
+  | borrowed  // Something was borrowed for it.
+  | struck    // Something was borrowed for a system that it relies on.
+
+fn is_clean(drill: Drill, system: System) -> Bool {
+  drill.is_restored(system) and not drill.has_borrowed(system)
+}
+
+pub fn is_real(drill: Drill, system: System) -> Bool {
+  System.all.all(other => not system.rests_on(other) or is_clean(drill, other))
+}
+
+// The systems whose borrowing strikes this one out, which may include itself.
+pub fn culprits(drill: Drill, system: System) -> List<System> {
+  System.all.filter(other => system.rests_on(other) and drill.has_borrowed(other))
+}
+
+// The systems that have to be restored before this one can count, which may include itself.
+pub fn awaited(drill: Drill, system: System) -> List<System> {
+  System.all.filter(other => system.rests_on(other) and not drill.is_restored(other))
+}
+
+pub fn standing(drill: Drill, system: System) -> Standing {
+  claim (result == :real) == is_real(drill, system)
+
+  if is_real(drill, system) { return :real }
+  if drill.has_borrowed(system) { return :borrowed }
+  if not culprits(drill, system).is_empty() { return :struck }
+  if drill.is_restored(system) { :waiting } else { :down }
+}
+
+pub fn running(drill: Drill) -> Int { System.all.count(system => drill.is_restored(system)) }
+
+pub fn real(drill: Drill) -> Int {
+  claim result <= running(drill)
+
+  System.all.count(system => is_real(drill, system))
+}
+
+// This is the brief's rule, said one wire at a time and straight from the taps, so that it shares
+// no helper with `is_real`. The wiring has no loops, so just one answer fits it.
+pub proof fn counts_only_on_clean_foundations(drill: Drill, system: System) {
+  spec was_restored = any entry in drill.entries { entry.tap == :restored(system) }
+  spec has_borrowed = any item: Item {
+    any entry in drill.entries { entry.tap == :borrowed(system, item) }
+  }
+
+  spec needs_are_real = every need in needs(system) { is_real(drill, need) }
+  claim is_real(drill, system) == (was_restored and not has_borrowed and needs_are_real)
+}
+
+// A borrowing strikes out all that rests on its system, and nothing else.
+pub proof fn borrowing_strikes_out(
+  before: Drill,
+  system: System,
+  item: Item,
+  at: Moment,
+  other: System,
+) {
+  spec after = before.after_tap(:borrowed(system, item), at)
+  claim is_real(after, other) == (is_real(before, other) and not other.rests_on(system))
+}
+
+// The harm would be a team that looks better for having cheated.
+pub proof fn borrowing_never_helps(before: Drill, system: System, item: Item, at: Moment) {
+  spec after = before.after_tap(:borrowed(system, item), at)
+  claim running(after) == running(before)
+  claim real(after) <= real(before)
+
+  prove every other in System.all { not is_real(after, other) or is_real(before, other) } by {
+    borrowing_strikes_out(before, system, item, at, other)
+  }
+}
+
+// Nor can a borrowing be washed out by some later tap, such as restoring the system afterward.
+pub proof fn no_tap_clears_a_borrowing(
+  before: Drill,
+  culprit: System,
+  system: System,
+  tap: Tap,
+  at: Moment,
+) {
+  require before.has_borrowed(culprit) and system.rests_on(culprit)
+  claim not is_real(before.after_tap(tap, at), system)
+}
+
+pub proof fn restoring_counts_once(before: Drill, system: System, at: Moment) {
+  spec gain = if before.is_restored(system) { 0 } else { 1 }
+  spec after = before.after_tap(:restored(system), at)
+  claim running(after) == running(before) + gain
+
+  count_differs_at(
+    System.all,
+    Int(system),
+    it => after.is_restored(it),
+    it => before.is_restored(it),
+  )
+}
