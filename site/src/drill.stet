@@ -4,7 +4,12 @@ import json { Json }
 import ./systems { System }
 
 // What can be borrowed, from the hardest to replace to the easiest.
-pub type Item = key | password | document | installer
+pub table Item | label: Str {
+  key          | "Key"
+  password     | "Password"
+  document     | "Document"
+  installer    | "Installer"
+}
 
 pub type Tap = restored(System) | borrowed(System, Item)
 pub data Entry { tap: Tap, at: Moment }

@@ -1,0 +1,54 @@
+// Turns a drill's borrowings into a list of fixes, with the most damaging first.
+import ./drill { Drill, Item, Tap }
+import ./score
+import ./systems { System }
+
+// There's one for each kind of thing that a system borrowed, however many times it did.
+pub data Fix { system: System, item: Item }
+
+// How many systems the borrowing strikes out. Those that weren't restored are counted too, since
+// they'd be just as lost in a real disaster.
+pub fn Fix.damage(self) -> Int {
+  claim result == System.all.count(system => system.rests_on(@system))
+
+  @system.fallout().size
+}
+
+// Of two that do the same damage, the thing that's harder to replace comes first, and after that
+// the one that was borrowed first.
+pub fn ranked(drill: Drill) -> List<Fix> {
+  claim is_permutation(result, needed(drill))
+  claim every i in 1..result.size { result[i - 1].damage() >= result[i].damage() }
+
+  var fixes = needed(drill)
+  fixes.sort_by(fix => (-fix.damage(), Int(fix.item)))
+  fixes
+}
+
+fn needed(drill: Drill) -> List<Fix> {
+  // No borrowing is left off the list, none is made up, and none is there twice.
+  claim every fix: Fix {
+    result.has(fix) == any entry in drill.entries { entry.tap == :borrowed(fix.system, fix.item) }
+  }
+
+  claim every later in 0..result.size {
+    every earlier in 0..later { result[earlier] != result[later] }
+  }
+
+  var fixes = List<Fix>()
+  for entry in drill.entries {
+    :borrowed(system, item) = entry.tap else continue
+    fix = Fix { system, item }
+    if not fixes.has(fix) { fixes.push(fix) }
+  }
+
+  fixes
+}
+
+// What the real score would have been if every fix had been made but the `remaining` ones.
+pub fn score_with_only(drill: Drill, remaining: [Fix]) -> Int {
+  System.all.count(system => {
+    score.awaited(drill, system).is_empty()
+      and not remaining.any(fix => system.rests_on(fix.system))
+  })
+}
