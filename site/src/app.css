@@ -1,0 +1,26 @@
+/* What's read stays at the top, and what's tapped is below it, in reach of a thumb. */
+main {
+  display: grid;
+  grid-template: auto minmax(14rem, 1fr) / minmax(0, 1fr);
+  height: 100dvh;
+}
+
+.readout, .controls {
+  display: flex;
+  flex-direction: column;
+  min-height: 0;
+}
+
+.leaf {
+  position: relative;
+  flex: 1;
+  margin: 0;
+  padding: 0;
+  overflow-y: auto;
+  overscroll-behavior: contain;
+}
+
+@media (min-width: 35rem) and (orientation: landscape) {
+  main { grid-template: minmax(0, 1fr) / minmax(0, 1fr) clamp(20rem, 42%, 32rem) }
+  .controls { border-inline-start: 2px solid var(--ink) }
+}

@@ -1,0 +1,65 @@
+ol {
+  margin: 0;
+  padding: 0;
+  list-style: none;
+}
+
+.system {
+  display: flex;
+  align-items: center;
+  gap: 0.5rem;
+  margin: 0;
+  padding: 0.45rem 0.75rem 0.55rem;
+  border-bottom: 1px solid var(--rule);
+}
+
+.callout {
+  background: var(--wash);
+  color: var(--tone);
+}
+
+.about {
+  flex: 1;
+  min-width: 0;
+}
+
+h2 {
+  margin: 0;
+  font-size: 1.15rem;
+  line-height: 1.2;
+}
+
+.is-borrowed h2, .is-struck h2 {
+  text-decoration: line-through;
+  text-decoration-color: var(--bad);
+  text-decoration-thickness: 2px;
+}
+
+/* Two lines fit beside the buttons. With more, the rows would shift under her thumb. */
+.verdict {
+  display: -webkit-box;
+  margin: 0;
+  overflow: hidden;
+  color: var(--tone);
+  font-size: 0.78rem;
+  line-height: 1.2;
+  -webkit-box-orient: vertical;
+  -webkit-line-clamp: 2;
+}
+
+.push {
+  flex: none;
+  flex-direction: column;
+  gap: 0.15rem;
+  width: clamp(4.6rem, 22vw, 6.5rem);
+  padding: 0;
+  font-size: 0.8rem;
+}
+
+.push :global(svg) { width: 1.25rem; height: 1.25rem }
+
+.restored.latched {
+  border-color: var(--good);
+  background: var(--good);
+  color: var(--plate);
+}
