@@ -63,3 +63,6 @@ h2 {
   background: var(--good);
   color: var(--plate);
 }
+
+.borrowed { color: var(--bad) }
+.is-borrowed .borrowed { background: var(--bad-wash) }

@@ -1,10 +1,14 @@
 // The list of systems, with the buttons for each.
 import icons { Icon }
 import ./drill { Drill }
+import ./picker { Picker }
 import ./score
 import ./session
 import ./systems { System }
 import ./wording
+
+// The system that she's being asked about, while the picker is open.
+pub var borrower: System? = none
 
 pub view Checklist() {
   <ol>
@@ -13,12 +17,14 @@ pub view Checklist() {
         drill={session.current}
         system={system}
         on.restore={session.record(:restored(system))}
+        on.borrow={@borrower = system}
       />
     }
   </ol>
+  if @borrower is some(borrower) { <Picker system={borrower} on.close={@borrower = none}/> }
 }
 
-view SystemRow(drill: Drill, system: System, on.restore) {
+view SystemRow(drill: Drill, system: System, on.restore, on.borrow) {
   live is_restored = drill.is_restored(system)
 
   <li class="system is-{score.standing(drill, system).name}">
@@ -27,6 +33,15 @@ view SystemRow(drill: Drill, system: System, on.restore) {
       <h2 class="caps">{system.label}</h2>
       <p class="verdict">{wording.verdict(drill, system)}</p>
     </div>
+    <button
+      class="push caps borrowed"
+      aria-label="Borrowed for {system.label}"
+      aria-haspopup="dialog"
+      on.click={on.borrow()}
+    >
+      <Icon name={icons.flame}/>
+      "Borrowed"
+    </button>
     <button
       class="push caps restored"
       class.latched={@is_restored}

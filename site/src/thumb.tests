@@ -1,5 +1,6 @@
 // What a person does on the page and reads from it, for the page tests to share.
-import test_tabs { BrowserTab, css }
+import test_tabs { BrowserTab, css, wait }
+import ./systems { System }
 
 // Returns the number of systems running, and then the real score.
 pub fn scores(tab: BrowserTab) -> List<Text> { tab.texts(css(".score b")) }
@@ -9,3 +10,18 @@ pub fn restore(tab: BrowserTab, labels: [Str]) {
 }
 
 pub fn undo(tab: BrowserTab) { tab.click(css(".undo")) }
+
+pub fn restore_everything(tab: BrowserTab) {
+  for system in System.all { restore(tab, [system.label]) }
+}
+
+pub fn open_picker(tab: BrowserTab, label: Str) {
+  tab.click("Borrowed for {label}")
+  wait(500ms)
+}
+
+pub fn borrow(tab: BrowserTab, label: Str, item: Str) {
+  open_picker(tab, label)
+  tab.click(item)
+  wait(500ms)
+}

@@ -10,6 +10,15 @@ pub fn tap_name(tap: Tap) -> Text {
   }
 }
 
+// Says what a borrowing for this system would cost.
+pub fn stakes(system: System) -> Text {
+  match system.fallout().size - 1 {
+    0 => "That strikes it out. Nothing else relies on it."
+    1 => "That strikes it out, with the 1 system that relies on it."
+    others => "That strikes it out, with the {others} systems that rely on it."
+  }
+}
+
 // Says where a system stands, and why.
 pub fn verdict(drill: Drill, system: System) -> Text {
   match score.standing(drill, system) {

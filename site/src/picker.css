@@ -1,0 +1,63 @@
+.picker {
+  display: grid;
+  gap: 0;
+  width: 100%;
+  max-width: 32rem;
+  margin-inline: auto;
+  padding: 0.9rem 0.75rem 0.5rem;
+  border-top: 4px solid var(--bad);
+}
+
+/* The scores stay easy to read behind the sheet. */
+.picker::backdrop {
+  background: linear-gradient(transparent 30%, rgb(0 0 0 / 55%) 65%);
+  backdrop-filter: none;
+}
+
+h2 {
+  margin: 0;
+  font-size: 1.2rem;
+}
+
+.stakes {
+  margin: 0 0 0.7rem;
+  color: var(--bad);
+  font-size: 0.85rem;
+}
+
+.choices {
+  display: grid;
+  grid-template-columns: repeat(2, minmax(0, 1fr));
+  gap: 0.7rem 0.6rem;
+  margin: 0;
+}
+
+.push {
+  flex-direction: column;
+  gap: 0.1rem;
+  min-height: 5.5rem;
+  padding: 0.3rem;
+  line-height: 1.15;
+  white-space: normal;
+}
+
+.push :global(svg) { width: 1.6rem; height: 1.6rem }
+.push b { font-size: 1.15rem }
+.push small { color: inherit; font-size: 0.75rem; font-weight: 400 }
+
+.latched {
+  border-color: var(--bad);
+  background: var(--bad);
+  color: var(--plate);
+}
+
+.ghost {
+  width: 100%;
+  min-height: 3rem;
+  margin: 0.6rem 0 0;
+}
+
+@media (min-width: 35rem) and (orientation: landscape) {
+  .picker { width: clamp(20rem, 42%, 32rem); margin-inline: auto 0 }
+  .picker::backdrop { background: rgb(0 0 0 / 15%) }
+}

@@ -1,0 +1,66 @@
+// The sheet that asks what was borrowed.
+import icons { Icon }
+import widgets/dialog
+import ./drill { Item }
+import ./session
+import ./spares { spare_name }
+import ./systems { System }
+import ./wording
+
+// The sheet opens and closes right under the thumb. It pauses at both ends, so that the second half
+// of a double tap can't choose something by accident, or land on a button behind it.
+const pause = 300ms
+
+pub view Picker(system: System, on.close) {
+  var is_listening = false
+  var chosen: Item? = none
+
+  task settle {
+    await sleep(pause)
+    @is_listening = true
+  }
+
+  action choose(item: Item) {
+    skip if running
+
+    if not @is_listening { return }
+    @is_listening = false
+    @chosen = item
+    session.record(:borrowed(system, item))
+    await sleep(pause)
+    await on.close()
+  }
+
+  fn cancel() {
+    if @is_listening { on.close() }
+  }
+
+  <dialog.Sheet side={:bottom} class="picker" aria-labelledby="question" on.close={cancel()}>
+    <h2 id="question" class="caps">"What was borrowed for {system.label}?"</h2>
+    <p class="stakes">{wording.stakes(system)}</p>
+    <div class="choices">
+      for item in Item.all {
+        <button
+          class="push"
+          class.latched={@chosen == item}
+          aria-label={item.label}
+          on.click={choose(item)}
+        >
+          <ItemIcon item={item}/>
+          <b class="caps">{item.label}</b>
+          <small>"e.g. {spare_name(system, item)}"</small>
+        </button>
+      }
+    </div>
+    <button class="ghost" on.click={cancel()}>"Cancel"</button>
+  </dialog.Sheet>
+}
+
+pub view ItemIcon(item: Item) {
+  match item {
+    :key => <Icon name={icons.key_round}/>
+    :password => <Icon name={icons.rectangle_ellipsis}/>
+    :document => <Icon name={icons.file_text}/>
+    :installer => <Icon name={icons.disc_3}/>
+  }
+}
