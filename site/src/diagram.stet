@@ -1,0 +1,106 @@
+// The wiring diagram. Current flows out of each system that would really be back.
+import ./drill { Drill }
+import ./score
+import ./systems { System }
+import ./wiring { Wire, box_height, box_width }
+import ./wording
+
+// Whatever rests on `at_risk` is outlined, to show what a borrowing there would cost.
+pub view Diagram(drill: Drill, at_risk: System?) {
+  <figure>
+    <svg
+      class="circuit"
+      viewBox="-4 -14 372 148"
+      role="img"
+      aria-label="Wiring diagram. The list of systems says the same in words."
+    >
+      for source in System.all {
+        <g class="harness is-{score.standing(drill, source).name}">
+          for wire in wiring.wires_from(source) {
+            <polyline class="clearance" points={wire.outline()}/>
+          }
+          for wire in wiring.wires_from(source) { <Lead wire={wire}/> }
+        </g>
+      }
+      for system in System.all {
+        <Part
+          drill={drill}
+          system={system}
+          is_at_risk={at_risk is some(base) and system.rests_on(base)}
+        />
+      }
+    </svg>
+    <Legend/>
+  </figure>
+}
+
+view Lead(wire: Wire) {
+  [.., before, end] = wire.points else return
+
+  <polyline class="wire" points={wire.outline()}/>
+  <path
+    class="solder"
+    d="M0 0l-6 -3v6z"
+    transform="translate({end.x} {end.y}) rotate({if before.x == end.x { 90 } else { 0 }})"
+  />
+  if wire.junction is some(junction) {
+    <circle class="solder" cx={junction.x} cy={junction.y} r="2.5"/>
+  }
+}
+
+view Part(drill: Drill, system: System, is_at_risk: Bool) {
+  standing = score.standing(drill, system)
+  corner = wiring.corner(system)
+
+  <g
+    class="part is-{standing.name}"
+    class.running={drill.is_restored(system)}
+    class.at-risk={is_at_risk}
+    transform="translate({corner.x} {corner.y})"
+  >
+    <title>"{system.label}: {wording.verdict(drill, system)}"</title>
+    <rect width={box_width} height={box_height} rx="2"/>
+    <text class="part-number" x="5" y="12">"{system.number()}"</text>
+    <path class="symbol" d={symbol(system)} transform="translate(35 11)"/>
+    <g transform="translate(61 9)"><Lamp/></g>
+    <text class="name caps" x="35" y="31">{system.label}</text>
+    if standing is :borrowed | :struck {
+      // Boxes further along are struck later, so the damage is seen to spread.
+      <path class="strike" d="M3 33L67 3" pathLength="1" style.animation-delay="{corner.x * 2}ms"/>
+    }
+  </g>
+}
+
+view Lamp() {
+  <circle class="lamp" r="4.5"/>
+  <path class="lamp" d="M-3 -3l6 6m0 -6l-6 6"/>
+}
+
+view Legend() {
+  <figcaption class="caps">
+    <b>"Fig. 1"</b>
+    <span class="running">
+      <svg viewBox="-6 -6 12 12" aria-hidden="true"><Lamp/></svg>"Running"
+    </span>
+    <span class="is-real"><i></i>"Real"</span>
+    <span class="is-waiting"><i></i>"Waiting"</span>
+    <span class="is-borrowed"><i></i>"Borrowed"</span>
+    <span class="is-struck"><i></i>"Struck"</span>
+  </figcaption>
+}
+
+// Each system's schematic symbol, as an SVG path round the origin.
+table symbol(system: System) -> Literal {
+  :power     => "M-11 0h6m0 -6v12m3.5 -9v6m3.5 -9v12m3.5 -9v6m0 -3h6"
+  :network   => "M-2.5 -6h5v4h-5zM0 -2v8M-7 6v-4h14v4"
+  :vault     => "M-2 0a3.5 3.5 0 1 0 0 .1zh11v4m-3.5 -4v3"
+  :phones    => "M-8 -1v-2q8 -5 16 0v2h-4v-2h-8v2zM-3 0h6l3 6h-12z"
+  :logins    => "M3 -3a3 3 0 1 0 0 .1zM-6 6c0 -6 12 -6 12 0z"
+  :backups   => "M-2 0a4 4 0 1 0 0 .1zM10 0a4 4 0 1 0 0 .1zM-6 4h12"
+  :email     => "M-8 -5h16v11h-16zl8 6l8 -6"
+  :files     => "M-8 -6h6l2 2h8v10h-16z"
+  :database  => "M-6 -4a6 2 0 0 1 12 0a6 2 0 0 1 -12 0v8a6 2 0 0 0 12 0v-8M-6 0a6 2 0 0 0 12 0"
+  :help_desk => "M-9 6h18M-7 3a7 7 0 0 1 14 0zM0 -4v-2m-2 0h4"
+  :payroll   => "M-9 -5h18v10h-18zM2.5 0a2.5 2.5 0 1 0 0 .1z"
+  :web_shop  => "M-9 -6h3l2 8h10l2 -6h-13.5M-3 5h2m4 0h2"
+}

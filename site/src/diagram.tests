@@ -1,0 +1,36 @@
+import test_tabs { BrowserTab, css, open_tab }
+import ./thumb { borrow, open_picker, restore, undo }
+
+with test_tabs
+
+fn parts(tab: BrowserTab, selector: Str) -> List<Text> { tab.texts(css(".part{selector} .name")) }
+
+test "the diagram shows where each system stands" {
+  tab = open_tab("/")
+  restore(tab, ["Power", "Network", "Email", "Database"])
+  borrow(tab, "Logins", "Key")
+  expect parts(tab, ".running") == ["Power", "Network", "Email", "Database"]
+  expect parts(tab, ".is-real") == ["Power", "Network"]
+  expect parts(tab, ".is-waiting") == ["Database"]
+  expect parts(tab, ".is-borrowed") == ["Logins"]
+  expect parts(tab, ":has(.strike)") == ["Logins", "Email", "Files", "Help desk", "Payroll"]
+  expect tab.count(css(".is-real .wire")) == 4
+  expect tab.count(css(".is-borrowed .wire, .is-struck .wire")) == 4
+  undo(tab)
+  expect tab.count(css(".strike")) == 0
+}
+
+test "the first wire to go live runs from Power down to Network" {
+  tab = open_tab("/")
+  expect tab.count(css(".wire")) == 15
+  restore(tab, ["Power"])
+  expect tab.attribute(css(".is-real .wire"), "points") == "35,36 35,47"
+}
+
+test "while the picker is open, the diagram outlines what would be lost" {
+  tab = open_tab("/")
+  open_picker(tab, "Database")
+  expect parts(tab, ".at-risk") == ["Database", "Payroll", "Web shop"]
+  tab.click("Cancel")
+  expect parts(tab, ".at-risk") == []
+}
