@@ -1,5 +1,5 @@
 import test_tabs { BrowserTab, css, open_tab }
-import ./thumb { borrow, open_picker, restore, undo }
+import ./thumb { borrow, cancel_picker, open_picker, restore, undo }
 
 with test_tabs
 
@@ -31,6 +31,6 @@ test "while the picker is open, the diagram outlines what would be lost" {
   tab = open_tab("/")
   open_picker(tab, "Database")
   expect parts(tab, ".at-risk") == ["Database", "Payroll", "Web shop"]
-  tab.click("Cancel")
+  cancel_picker(tab)
   expect parts(tab, ".at-risk") == []
 }

@@ -14,6 +14,11 @@
   backdrop-filter: none;
 }
 
+.closing, .closing::backdrop {
+  opacity: 0;
+  transition: opacity 250ms ease-in;
+}
+
 h2 {
   margin: 0;
   font-size: 1.2rem;

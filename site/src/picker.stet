@@ -20,22 +20,24 @@ pub view Picker(system: System, on.close) {
     @is_listening = true
   }
 
-  action choose(item: Item) {
+  // To cancel, answer with none.
+  action answer(choice: Item?) {
     skip if running
 
     if not @is_listening { return }
-    @is_listening = false
-    @chosen = item
-    session.record(:borrowed(system, item))
+    @chosen = choice
+    if choice is some(item) { session.record(:borrowed(system, item)) }
     await sleep(pause)
     await on.close()
   }
 
-  fn cancel() {
-    if @is_listening { on.close() }
-  }
-
-  <dialog.Sheet side={:bottom} class="picker" aria-labelledby="question" on.close={cancel()}>
+  <dialog.Sheet
+    side={:bottom}
+    class="picker"
+    class.closing={answer.running}
+    aria-labelledby="question"
+    on.close={answer(none)}
+  >
     <h2 id="question" class="caps">"What was borrowed for {system.label}?"</h2>
     <p class="stakes">{wording.stakes(system)}</p>
     <div class="choices">
@@ -44,7 +46,7 @@ pub view Picker(system: System, on.close) {
           class="push"
           class.latched={@chosen == item}
           aria-label={item.label}
-          on.click={choose(item)}
+          on.click={answer(item)}
         >
           <ItemIcon item={item}/>
           <b class="caps">{item.label}</b>
@@ -52,7 +54,7 @@ pub view Picker(system: System, on.close) {
         </button>
       }
     </div>
-    <button class="ghost" on.click={cancel()}>"Cancel"</button>
+    <button class="ghost" on.click={answer(none)}>"Cancel"</button>
   </dialog.Sheet>
 }
 

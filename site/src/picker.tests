@@ -1,5 +1,5 @@
 import test_tabs { css, open_tab, wait }
-import ./thumb { borrow, open_picker, restore, restore_everything, scores, undo }
+import ./thumb { borrow, cancel_picker, open_picker, restore, restore_everything, scores, undo }
 
 with test_tabs
 
@@ -44,10 +44,11 @@ test "the picker says what's at stake, and backing out of it records nothing" {
   tab = open_tab("/")
   open_picker(tab, "Vault")
   expect tab.texts(css(".stakes")) == ["That strikes it out, with the 8 systems that rely on it."]
-  tab.click("Cancel")
+  cancel_picker(tab)
   open_picker(tab, "Email")
   expect tab.texts(css(".stakes")) == ["That strikes it out, with the 1 system that relies on it."]
   tab.press("escape")
+  wait(500ms)
   open_picker(tab, "Payroll")
   expect tab.texts(css(".stakes")) == ["That strikes it out. Nothing else relies on it."]
   tab.reload()
@@ -64,4 +65,21 @@ test "a double tap neither chooses by accident nor counts twice" {
   wait(500ms)
   expect tab.count(css("dialog")) == 0
   expect tab.texts(css(".is-borrowed .verdict")) == ["Borrowed key"]
+}
+
+test "a double tap on Cancel doesn't reach the Undo button that's behind it" {
+  tab = open_tab("/")
+  tab.resize(390, 760)
+  restore(tab, ["Power"])
+  open_picker(tab, "Vault")
+  tab.point_at("Cancel", 330, 20)
+  for _ in 0..2 {
+    tab.pointer_down()
+    tab.pointer_up()
+    wait(150ms)
+  }
+
+  wait(500ms)
+  expect tab.count(css("dialog")) == 0
+  expect scores(tab) == ["1", "1"]
 }

@@ -25,3 +25,8 @@ pub fn borrow(tab: BrowserTab, label: Str, item: Str) {
   tab.click(item)
   wait(500ms)
 }
+
+pub fn cancel_picker(tab: BrowserTab) {
+  tab.click("Cancel")
+  wait(500ms)
+}
