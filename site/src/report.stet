@@ -1,0 +1,92 @@
+// The list of fixes in words. The screen and the clipboard are both filled from one Report.
+import ./drill { Drill }
+import ./fixes { Fix }
+import ./score
+import ./spares { spare_name }
+import ./systems { System, in_words }
+
+pub data Advice {
+  key fix: Fix,
+  headline: Text,
+  remedy: Text,
+  loss: Text,
+  // The real score if this fix and all those above it had been made.
+  forecast: Int,
+}
+
+pub data Report { summary: Text, advice: List<Advice>, unrestored: Text? }
+
+pub fn Report.new(drill: Drill) -> Report {
+  claim result.advice.map(advice => advice.fix) == fixes.ranked(drill)
+
+  ranked = fixes.ranked(drill)
+  var advice = List<Advice>()
+  for place, fix in ranked {
+    advice.push(Advice {
+      fix,
+      headline: headline(drill, fix),
+      remedy: remedy(fix),
+      loss: "Strikes out {in_words(fix.system.fallout())}.",
+      forecast: fixes.score_with_only(drill, ranked[place + 1..]),
+    })
+  }
+
+  Report { summary: summary(drill), advice, unrestored: unrestored(drill) }
+}
+
+fn summary(drill: Drill) -> Text {
+  borrowing = match drill.entries.count(entry => entry.tap is :borrowed(_, _)) {
+    0 => "Nothing was borrowed."
+    times => "The team borrowed {how_often(times)}."
+  }
+
+  running = "{score.running(drill)} of {System.all.size} systems running"
+  "{running}, and {score.real(drill)} would really have come back. {borrowing}"
+}
+
+fn headline(drill: Drill, fix: Fix) -> Text {
+  times = drill.times(:borrowed(fix.system, fix.item))
+  "{fix.system.label}: {fix.item.name} borrowed {how_often(times)}"
+}
+
+fn how_often(times: Int) -> Text {
+  match times {
+    1 => "once"
+    2 => "twice"
+    else => "{times} times"
+  }
+}
+
+// She records only the kind of thing, so the particular one is given as an example.
+fn remedy(fix: Fix) -> Text {
+  things = "its {fix.item.name}s, such as the {spare_name(fix.system, fix.item)},"
+  match fix.item {
+    :key => "Keep spares of {things} in an off-site safe."
+    :password => "Seal {things} in a break-glass envelope held off site."
+    :document => "Print {things} for the off-site recovery binder."
+    :installer => "Copy {things} to an offline disk kept off site."
+  }
+}
+
+fn unrestored(drill: Drill) -> Text? {
+  down = System.all.filter(system => not drill.is_restored(system))
+  if down.is_empty() { none } else { "Not restored, so still unproven: {in_words(down)}." }
+}
+
+// Plain text, which reads as well in a ticket as in an email or a chat.
+pub fn Report.to_plain_text(self, date: Str) -> Text {
+  var paragraphs: List<Text> = ["Restore drill, {date}\n{@summary}"]
+  if not @advice.is_empty() { paragraphs.push("Fixes, most damaging first:") }
+  for place, advice in @advice {
+    paragraphs.push("{place + 1}. {advice.lines().join("\n   ")}")
+  }
+
+  if @unrestored is some(sentence) { paragraphs.push(sentence) }
+  paragraphs.join("\n\n")
+}
+
+fn Advice.lines(self) -> List<Text> { [@headline, @remedy, @loss, @outlook()] }
+
+pub fn Advice.outlook(self) -> Text {
+  "Real score with the fixes down to here: {@forecast} of {System.all.size}."
+}
