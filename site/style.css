@@ -83,3 +83,32 @@ button {
 .is-waiting { --tone: var(--idle); --wash: var(--idle-wash) }
 .is-real { --tone: var(--good); --wash: var(--good-wash) }
 .is-borrowed, .is-struck { --tone: var(--bad); --wash: var(--bad-wash) }
+
+/* A section of the manual scrolls by itself, above any buttons that it has. */
+.leaf {
+  position: relative;
+  flex: 1;
+  overflow-y: auto;
+  overscroll-behavior: contain;
+
+  & ol { margin: 0; padding: 0; list-style: none }
+}
+
+.prose {
+  padding: 0.65rem 0.75rem 0;
+
+  & > h2 { margin: 0 0 0.15rem; font-size: 1.15rem }
+  & p { margin: 0 0 0.65rem; font-size: 0.88rem; line-height: 1.3 }
+}
+
+.leaf-buttons {
+  display: flex;
+  gap: 0.5rem;
+  padding: 0.4rem 0.75rem 0.6rem;
+  border-top: 1px solid var(--rule);
+
+  & > .push { flex: 1; min-height: 2.9rem; padding-inline: 0.25rem }
+  & > .solid { background: var(--ink); color: var(--plate); border-color: var(--ink); box-shadow: none }
+}
+
+.toasts { --toasts-inset: auto 0.75rem 9rem auto }

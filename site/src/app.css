@@ -5,19 +5,17 @@ main {
   height: 100dvh;
 }
 
-.readout, .controls {
+.readout, .controls, .section {
   display: flex;
   flex-direction: column;
   min-height: 0;
 }
 
-.leaf {
-  position: relative;
+.section {
   flex: 1;
+  gap: 0;
   margin: 0;
   padding: 0;
-  overflow-y: auto;
-  overscroll-behavior: contain;
 }
 
 @media (min-width: 35rem) and (orientation: landscape) {

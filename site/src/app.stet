@@ -1,18 +1,32 @@
+import widgets/tabs
+import widgets/toasts
 import ./checklist { Checklist }
+import ./copier { BrowserCopier, Copier }
 import ./diagram { Diagram }
-import ./dock { Dock }
+import ./dock { Dock, Section }
+import ./fix_list { FixList }
 import ./scoreboard { Scoreboard }
 import ./session
 
+with Copier = BrowserCopier {}
+
 view Page() {
+  var section = Section.systems
+
   <main>
     <div class="readout">
       <Scoreboard drill={session.current}/>
       <Diagram drill={session.current} at_risk={checklist.borrower}/>
     </div>
     <div class="controls">
-      <div class="leaf"><Checklist/></div>
-      <Dock/>
+      <tabs.Panel id="sections" class="section">
+        match @section {
+          :systems => <Checklist/>
+          :fixes => <FixList/>
+        }
+      </tabs.Panel>
+      <Dock section={edit @section}/>
     </div>
+    <toasts.ToastList/>
   </main>
 }

@@ -1,9 +1,3 @@
-ol {
-  margin: 0;
-  padding: 0;
-  list-style: none;
-}
-
 .system {
   display: flex;
   align-items: center;

@@ -11,16 +11,18 @@ import ./wording
 pub var borrower: System? = none
 
 pub view Checklist() {
-  <ol>
-    for system in System.all {
-      <SystemRow
-        drill={session.current}
-        system={system}
-        on.restore={session.record(:restored(system))}
-        on.borrow={@borrower = system}
-      />
-    }
-  </ol>
+  <div class="leaf">
+    <ol>
+      for system in System.all {
+        <SystemRow
+          drill={session.current}
+          system={system}
+          on.restore={session.record(:restored(system))}
+          on.borrow={@borrower = system}
+        />
+      }
+    </ol>
+  </div>
   if @borrower is some(borrower) { <Picker system={borrower} on.close={@borrower = none}/> }
 }
 

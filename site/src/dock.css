@@ -6,6 +6,50 @@ footer {
   background: var(--cover);
 }
 
+footer :global([role="tablist"]) {
+  display: flex;
+  flex: 0 0 56%;
+  gap: 0;
+  margin: 0;
+  overflow: hidden;
+  border: 2px solid var(--ink);
+  border-radius: var(--radius);
+  box-shadow: none;
+}
+
+footer :global([role="tab"]) {
+  position: relative;
+  flex: 1 1 auto;
+  justify-content: center;
+  min-width: 2.75rem;
+  height: auto;
+  margin: 0;
+  padding: 0;
+  border: 0;
+  border-radius: 0;
+  box-shadow: none;
+  color: var(--ink);
+  font-size: 0.85rem;
+  outline-offset: -5px;
+}
+
+footer :global([aria-selected="true"]) {
+  background: var(--ink);
+  color: var(--plate);
+  outline-color: var(--plate);
+}
+
+.fix-count {
+  position: absolute;
+  inset: 2px 2px auto auto;
+  min-width: 1rem;
+  border-radius: 0.5rem;
+  background: #b8261b;
+  color: white;
+  font: 700 0.7rem/1rem var(--font-heading);
+  text-align: center;
+}
+
 .undo {
   flex: 1;
   justify-content: start;

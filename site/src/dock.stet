@@ -1,10 +1,35 @@
 // The bar along the bottom, where the thumb rests.
 import icons { Icon }
+import widgets/tabs
+import ./fixes
 import ./session
 import ./wording
 
-pub view Dock() {
-  <footer><UndoButton/></footer>
+pub table Section | label: Str {
+  systems         | "Systems"
+  fixes           | "Fixes"
+}
+
+pub view Dock(edit section: Section) {
+  live fix_count = fixes.ranked(session.current).size
+
+  <footer>
+    <tabs.Tabs
+      id="sections"
+      aria-label="Sections"
+      items={Section.all}
+      selected={@section}
+      on.select={@section = value}
+    >
+      view label(tab) {
+        <span class="caps">{tab.label}</span>
+        if tab == :fixes and @fix_count > 0 {
+          <span class="fix-count" aria-hidden="true">"{@fix_count}"</span>
+        }
+      }
+    </tabs.Tabs>
+    <UndoButton/>
+  </footer>
 }
 
 view UndoButton() {

@@ -48,7 +48,7 @@ pub fn Drill.after_tap(self, tap: Tap, at: Moment) -> Drill {
   }
 
   if tap is :restored(system) and @is_restored(system) { return self }
-  Drill { entries: @entries + [Entry { tap, at }] }
+  Drill { entries: copy @entries + [Entry { tap, at }] }
 }
 
 pub fn Drill.after_undo(self) -> Drill {

@@ -1,0 +1,73 @@
+// The list of fixes, and the button that copies it.
+import icons { Icon }
+import locale
+import widgets/dialog
+import widgets/toasts
+import ./copier { Copier }
+import ./picker { ItemIcon }
+import ./report { Advice, Report }
+import ./session
+
+pub view FixList() {
+  live findings = Report(session.current)
+
+  <div class="leaf prose">
+    <h2 class="caps">"Fixes, most damaging first"</h2>
+    if session.current.entries.is_empty() {
+      <p>"Nothing to fix yet. Whatever the team borrows will be listed here, ready to copy."</p>
+    } else {
+      <p class="summary">{@findings.summary}</p>
+      <ol>
+        for place, advice in @findings.advice key place {
+          <FixCard number={place + 1} advice={advice}/>
+        }
+      </ol>
+      if @findings.unrestored is some(sentence) { <p class="unrestored">{sentence}</p> }
+    }
+  </div>
+  if session.current.entries.first() is some(first) {
+    <CopyButton text={@findings.to_plain_text(locale.moment_date(first.at))}/>
+  }
+}
+
+view FixCard(number: Int, advice: Advice) {
+  <li class="fix">
+    <header>
+      <span class="callout">"{number}"</span>
+      <h3 class="caps">{advice.headline}</h3>
+      <b class="damage caps">"{advice.fix.damage()} out"</b>
+    </header>
+    <p class="remedy"><ItemIcon item={advice.fix.item}/>{advice.remedy}</p>
+    <p class="loss">{advice.loss}</p>
+    <p class="outlook">{advice.outlook()}</p>
+  </li>
+}
+
+view CopyButton(text: Text) {
+  var was_refused = false
+
+  action copy_text() {
+    skip if running
+
+    if await Copier.write(text) is :copied {
+      toasts.show("Copied.", kind: :success, duration: 2s)
+    } else {
+      @was_refused = true
+    }
+  }
+
+  <div class="leaf-buttons">
+    <button class="push caps solid" on.click={copy_text()}>
+      <Icon name={icons.clipboard_copy}/>"Copy the list"
+    </button>
+  </div>
+  if @was_refused {
+    <dialog.Sheet side={:bottom} aria-label="Copy by hand" on.close={@was_refused = false}>
+      <label>
+        "This browser wouldn't copy the list, so select it here."
+        <textarea readonly value={text}></textarea>
+      </label>
+      <button class="push caps" on.click={@was_refused = false}>"Done"</button>
+    </dialog.Sheet>
+  }
+}
