@@ -1,3 +1,4 @@
+import widgets/dialog
 import widgets/tabs
 import widgets/toasts
 import ./checklist { Checklist }
@@ -5,6 +6,7 @@ import ./copier { BrowserCopier, Copier }
 import ./diagram { Diagram }
 import ./dock { Dock, Section }
 import ./fix_list { FixList }
+import ./logbook { Logbook }
 import ./scoreboard { Scoreboard }
 import ./session
 
@@ -23,10 +25,12 @@ view Page() {
         match @section {
           :systems => <Checklist/>
           :fixes => <FixList/>
+          :log => <Logbook on.restart={@section = :systems}/>
         }
       </tabs.Panel>
       <Dock section={edit @section}/>
     </div>
     <toasts.ToastList/>
+    <dialog.ConfirmDialog/>
   </main>
 }

@@ -8,6 +8,7 @@ import ./wording
 pub table Section | label: Str {
   systems         | "Systems"
   fixes           | "Fixes"
+  log             | "Log"
 }
 
 pub view Dock(edit section: Section) {

@@ -1,5 +1,6 @@
 // The drill that's under way. It's saved at each tap, and only this file can change it.
 import storage
+import widgets/dialog
 import ./drill { Drill, Tap }
 
 // A phone may kill its browser at any moment, and this area survives that.
@@ -13,3 +14,21 @@ pub fn record(tap: Tap) {
 }
 
 pub fn undo() { @store.change(it => it = it.after_undo()) }
+
+// Returns whether she agreed.
+pub fn offer_new_drill() -> Bool {
+  claim before erase() { dialog.confirm returned true }
+
+  has_agreed = await dialog.confirm(
+    "Start a new drill?",
+    detail: "This clears the scores, the fixes and the log, and Undo won't bring them back.",
+    accept: "Clear it all",
+    decline: "Keep this drill",
+    is_destructive: true,
+  )
+
+  if has_agreed { erase() }
+  has_agreed
+}
+
+fn erase() { @store.set(Drill()) }

@@ -1,0 +1,39 @@
+// Every tap with its time, the newest first, and the way to start again.
+import icons { Icon }
+import locale
+import ./drill { Entry }
+import ./picker { ItemIcon }
+import ./session
+import ./wording
+
+pub view Logbook(on.restart) {
+  <div class="leaf prose">
+    <h2 class="caps">"Service log"</h2>
+    if session.current.entries.is_empty() {
+      <p>"Each tap will be listed here with its time. The log stays on this device."</p>
+    }
+    <ol>
+      for place, entry in session.current.entries.reversed() key place { <LogEntry entry={entry}/> }
+    </ol>
+  </div>
+  <div class="leaf-buttons">
+    <button
+      class="push caps"
+      disabled={session.current.entries.is_empty()}
+      on.click={if await session.offer_new_drill() { await on.restart() }}
+    >
+      <Icon name={icons.rotate_ccw}/>"New drill"
+    </button>
+  </div>
+}
+
+view LogEntry(entry: Entry) {
+  <li class={if entry.tap is :restored(_) { "restored" } else { "borrowed" }}>
+    match entry.tap {
+      :restored(_) => <Icon name={icons.check}/>
+      :borrowed(_, item) => <ItemIcon item={item}/>
+    }
+    <span class="event">{wording.tap_name(entry.tap)}</span>
+    <time>{locale.moment_time(entry.at)}</time>
+  </li>
+}

@@ -1,0 +1,32 @@
+import test_tabs { css, open_tab, wait }
+import ./thumb { borrow, restore, scores }
+
+with test_tabs
+
+test "the log has each tap that counted, with its time and the newest first" {
+  tab = open_tab("/")
+  restore(tab, ["Power", "Power"])
+  wait(25m)
+  borrow(tab, "Network", "Password")
+  tab.click("Log")
+  expect tab.texts(css(".event")) == ["Network password borrowed", "Power restored"]
+
+  // The simulated clock starts at nine.
+  expect tab.texts(css("time")) == ["9:25 AM", "9:00 AM"]
+}
+
+test "a new drill begins only if she agrees, and leaves nothing to undo" {
+  tab = open_tab("/")
+  restore(tab, ["Power"])
+  tab.click("Log")
+  tab.click("New drill")
+  tab.click("Keep this drill")
+  expect scores(tab) == ["1", "1"]
+  tab.click("New drill")
+  tab.click("Clear it all")
+  expect tab.is_visible("Borrowed for Power")
+  tab.reload()
+  expect scores(tab) == ["0", "0"] and tab.is_disabled(css(".undo"))
+  tab.click("Log")
+  expect tab.is_disabled("New drill") and tab.count(css(".event")) == 0
+}
