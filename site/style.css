@@ -112,3 +112,7 @@ button {
 }
 
 .toasts { --toasts-inset: auto 0.75rem 9rem auto }
+
+/* A question is in reach of the thumb, but clear of the button that asked it. */
+dialog.confirm { margin-block: auto 9rem }
+.confirm-buttons > button { flex: 1; min-height: 3rem }

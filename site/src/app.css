@@ -11,6 +11,8 @@ main {
   min-height: 0;
 }
 
+.controls { container-type: inline-size }
+
 .section {
   flex: 1;
   gap: 0;

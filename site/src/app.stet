@@ -22,8 +22,9 @@ view Page() {
     </div>
     <div class="controls">
       <tabs.Panel id="sections" class="section">
+        <Checklist is_shown={@section == :systems}/>
         match @section {
-          :systems => <Checklist/>
+          :systems => {}
           :fixes => <FixList/>
           :log => <Logbook on.restart={@section = :systems}/>
         }

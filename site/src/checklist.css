@@ -1,3 +1,11 @@
+.briefing {
+  margin: 0;
+  padding: 0.5rem 0.75rem;
+  border-bottom: 1px solid var(--rule);
+  font-size: 0.8rem;
+  line-height: 1.3;
+}
+
 .system {
   display: flex;
   align-items: center;
@@ -45,9 +53,9 @@ h2 {
   flex: none;
   flex-direction: column;
   gap: 0.15rem;
-  width: clamp(4.6rem, 22vw, 6.5rem);
+  width: clamp(4.6rem, 22cqw, 6.5rem);
   padding: 0;
-  font-size: 0.8rem;
+  font-size: clamp(0.72rem, 3.3cqw, 0.85rem);
 }
 
 .push :global(svg) { width: 1.25rem; height: 1.25rem }
@@ -60,3 +68,11 @@ h2 {
 
 .borrowed { color: var(--bad) }
 .is-borrowed .borrowed { background: var(--bad-wash) }
+
+.hand { align-items: center; min-height: 3.5rem; margin: 0; padding-inline: 0.75rem }
+.mirrored .restored { order: -2 }
+.mirrored .borrowed { order: -1 }
+
+@container (max-width: 22rem) {
+  .callout { display: none }
+}

@@ -1,6 +1,7 @@
 // The list of systems, with the buttons for each.
 import icons { Icon }
 import ./drill { Drill }
+import ./hand { HandSwitch }
 import ./picker { Picker }
 import ./score
 import ./session
@@ -10,8 +11,13 @@ import ./wording
 // The system that she's being asked about, while the picker is open.
 pub var borrower: System? = none
 
-pub view Checklist() {
-  <div class="leaf">
+pub view Checklist(is_shown: Bool) {
+  // It's hidden and not removed, so that she comes back to the place where she left it.
+  <div class="leaf" class.mirrored={hand.is_left} hidden={not is_shown}>
+    <p class="briefing">
+      "The office has burned down. Tap " <b>"Restored"</b> " as each system comes up, and "
+      <b>"Borrowed"</b> " whenever someone uses a thing that was inside."
+    </p>
     <ol>
       for system in System.all {
         <SystemRow
@@ -22,6 +28,7 @@ pub view Checklist() {
         />
       }
     </ol>
+    <HandSwitch class="hand"/>
   </div>
   if @borrower is some(borrower) { <Picker system={borrower} on.close={@borrower = none}/> }
 }

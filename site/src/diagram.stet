@@ -62,12 +62,12 @@ view Part(drill: Drill, system: System, is_at_risk: Bool) {
     <rect width={box_width} height={box_height} rx="2"/>
     <text class="part-number" x="5" y="12">"{system.number()}"</text>
     <path class="symbol" d={symbol(system)} transform="translate(35 11)"/>
-    <g transform="translate(61 9)"><Lamp/></g>
     <text class="name caps" x="35" y="31">{system.label}</text>
     if standing is :borrowed | :struck {
       // Boxes further along are struck later, so the damage is seen to spread.
       <path class="strike" d="M3 33L67 3" pathLength="1" style.animation-delay="{corner.x * 2}ms"/>
     }
+    <g transform="translate(61 9)"><Lamp/></g>
   </g>
 }
 

@@ -33,6 +33,8 @@ footer :global([role="tab"]) {
   outline-offset: -5px;
 }
 
+footer :global([role="tab"] + [role="tab"]) { border-inline-start: 1px solid var(--ink) }
+
 footer :global([aria-selected="true"]) {
   background: var(--ink);
   color: var(--plate);
@@ -67,4 +69,11 @@ footer :global([aria-selected="true"]) {
   color: var(--faded);
   font-size: 0.72rem;
   line-height: inherit;
+}
+
+.mirrored { flex-direction: row-reverse }
+
+@container (max-width: 23rem) {
+  .undo { padding-inline: 0.35rem }
+  .undo :global(svg) { display: none }
 }

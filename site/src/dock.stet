@@ -2,6 +2,7 @@
 import icons { Icon }
 import widgets/tabs
 import ./fixes
+import ./hand
 import ./session
 import ./wording
 
@@ -14,7 +15,7 @@ pub table Section | label: Str {
 pub view Dock(edit section: Section) {
   live fix_count = fixes.ranked(session.current).size
 
-  <footer>
+  <footer class.mirrored={hand.is_left}>
     <tabs.Tabs
       id="sections"
       aria-label="Sections"

@@ -43,7 +43,7 @@ test "the list follows undo, back to when there was nothing to copy" {
   expect tab.has_text(css(".unrestored"), "unproven: Network, Vault,")
   expect tab.is_visible("Copy the list")
   undo(tab)
-  expect tab.has_text(css(".leaf"), "Nothing to fix yet.")
+  expect tab.has_text(css(".prose"), "Nothing to fix yet.")
   expect not tab.is_visible("Copy the list")
 }
 

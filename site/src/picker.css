@@ -1,9 +1,6 @@
 .picker {
   display: grid;
   gap: 0;
-  width: 100%;
-  max-width: 32rem;
-  margin-inline: auto;
   padding: 0.9rem 0.75rem 0.5rem;
   border-top: 4px solid var(--bad);
 }
@@ -21,7 +18,8 @@
 
 h2 {
   margin: 0;
-  font-size: 1.2rem;
+  font-size: 1.1rem;
+  letter-spacing: 0;
 }
 
 .stakes {
@@ -63,6 +61,13 @@ h2 {
 }
 
 @media (min-width: 35rem) and (orientation: landscape) {
-  .picker { width: clamp(20rem, 42%, 32rem); margin-inline: auto 0 }
+  /* A sheet makes itself as wide as the window, where it would hide the scores. */
+  .picker { width: clamp(20rem, 42%, 32rem) !important; margin-inline: auto 0 !important }
   .picker::backdrop { background: rgb(0 0 0 / 15%) }
+}
+
+@media (max-height: 38rem) {
+  h2 { font-size: 1rem }
+  .push { min-height: 3.75rem }
+  .push small { display: none }
 }

@@ -35,7 +35,7 @@ dl {
 
 dt {
   color: inherit;
-  font-size: 0.75rem;
+  font-size: clamp(0.62rem, 3.1vw, 0.75rem);
   line-height: 1.1;
 }
 

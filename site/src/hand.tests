@@ -1,0 +1,33 @@
+import test_tabs { css, open_tab }
+import ./thumb { borrow, restore }
+
+with test_tabs
+
+test "the buttons move to the left thumb, and stay there" {
+  tab = open_tab("/")
+  tab.resize(390, 760)
+  expect tab.bounding_box("Power restored").x > 195 and tab.bounding_box(css(".undo")).x > 195
+  tab.click("Buttons under my left thumb")
+  tab.reload()
+  expect tab.bounding_box("Power restored").x < 20 and tab.bounding_box(css(".undo")).x < 20
+}
+
+test "on a phone the buttons are big, and hold still while the scores stay in sight" {
+  (width, height) = each((320, 568), (390, 760), (740, 340))
+  tab = open_tab("/")
+  tab.resize(width, height)
+  restore(tab, ["Web shop"])
+  button = tab.bounding_box("Web shop restored")
+  expect button.width >= 70 and button.height >= 54
+
+  for item in ["Key", "Password", "Document", "Installer"] { borrow(tab, "Web shop", item) }
+  for section in ["Fixes", "Log", "Systems"] {
+    tab.click(section)
+    expect not tab.overflows_horizontally(css("html"))
+  }
+
+  expect tab.bounding_box("Web shop restored") == button
+  expect tab.bounding_box(css("dl")).y >= 0
+  undo = tab.bounding_box(css(".undo"))
+  expect undo.y + undo.height <= F64(height)
+}
