@@ -1,3 +1,4 @@
+import site
 import widgets/dialog
 import widgets/tabs
 import widgets/toasts
@@ -9,6 +10,9 @@ import ./fix_list { FixList }
 import ./logbook { Logbook }
 import ./scoreboard { Scoreboard }
 import ./session
+
+// There's seldom any signal among the racks, so after one visit the page opens without a network.
+const config = site.Config { base: "./", offline: site.Offline { files: ["icon.svg"] } }
 
 with Copier = BrowserCopier {}
 

@@ -1,4 +1,4 @@
-import test_tabs { css, open_tab }
+import test_tabs { css, open_tab, role }
 import ./thumb { restore, scores, undo }
 
 with test_tabs
@@ -44,4 +44,32 @@ test "two tabs keep one tally" {
   expect scores(first) == ["2", "2"]
   undo(first)
   expect scores(second) == ["1", "1"]
+}
+
+test "she's told if the saved drill is damaged, and can carry on" {
+  tab = open_tab("/")
+  tab.store(:unsent, "drill", "scorched")
+  tab.reload()
+  expect tab.is_visible("The saved drill couldn't be read, so this is a new one.")
+  restore(tab, ["Power"])
+  expect scores(tab) == ["1", "1"] and tab.count(css(".briefing")) == 1
+}
+
+test "she's told if a tap can't be saved" {
+  tab = open_tab("/")
+  tab.set_storage_full(true)
+  restore(tab, ["Power", "Vault"])
+  expect tab.has_text(role(:alert), "saved")
+  expect scores(tab) == ["2", "2"]
+}
+
+test "after any fumbling, the scores agree with the buttons and the diagram" {
+  set_time_limit(120s)
+  tab = open_tab("/")
+  for _ in 0..4 {
+    tab.run_random_steps(25)
+    tab.visit("/")
+    (running, real) = (tab.count(css(".restored.latched")), tab.count(css(".part.is-real")))
+    expect scores(tab) == ["{running}", "{real}"]
+  }
 }

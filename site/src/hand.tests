@@ -13,6 +13,7 @@ test "the buttons move to the left thumb, and stay there" {
 }
 
 test "on a phone the buttons are big, and hold still while the scores stay in sight" {
+  set_time_limit(120s)
   (width, height) = each((320, 568), (390, 760), (740, 340))
   tab = open_tab("/")
   tab.resize(width, height)

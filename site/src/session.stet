@@ -7,6 +7,7 @@ import ./drill { Drill, Tap }
 live store = storage.slot("drill", Drill(), area: :unsent)
 
 pub live current = @store.value
+pub live is_unreadable = @store.is_unreadable
 
 pub fn record(tap: Tap) {
   now = Clock.now()
