@@ -14,6 +14,9 @@ import ./session
 // There's seldom any signal among the racks, so after one visit the page opens without a network.
 const config = site.Config { base: "./", offline: site.Offline { files: ["icon.svg"] } }
 
+// A drill is never erased unless she has agreed to it.
+claim before session.erase() { dialog.confirm returned true }
+
 with Copier = BrowserCopier {}
 
 view Page() {

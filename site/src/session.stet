@@ -18,8 +18,6 @@ pub fn undo() { @store.change(it => it = it.after_undo()) }
 
 // Returns whether she agreed.
 pub fn offer_new_drill() -> Bool {
-  claim before erase() { dialog.confirm returned true }
-
   has_agreed = await dialog.confirm(
     "Start a new drill?",
     detail: "This clears the scores, the fixes and the log, and Undo won't bring them back.",
