@@ -88,7 +88,11 @@ pub proof fn no_tap_clears_a_borrowing(
   at: Moment,
 ) {
   require before.has_borrowed(culprit) and system.rests_on(culprit)
-  claim not is_real(before.after_tap(tap, at), system)
+
+  spec after = before.after_tap(tap, at)
+  claim not is_real(after, system)
+
+  prove after.has_borrowed(culprit)
 }
 
 pub proof fn restoring_counts_once(before: Drill, system: System, at: Moment) {
