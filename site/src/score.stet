@@ -92,6 +92,7 @@ pub proof fn no_tap_clears_a_borrowing(
   spec after = before.after_tap(tap, at)
   claim not is_real(after, system)
 
+  // A tap only ever adds an entry, so the borrowing is still on record.
   prove after.has_borrowed(culprit)
 }
 
