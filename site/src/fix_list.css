@@ -36,3 +36,4 @@ h3 { flex: 1; margin: 0; font-size: 0.95rem; letter-spacing: 0; line-height: 1.1
 }
 
 textarea { max-height: 45dvh }
+.done { width: 100% }

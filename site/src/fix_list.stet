@@ -62,12 +62,12 @@ view CopyButton(text: Text) {
     </button>
   </div>
   if @was_refused {
-    <dialog.Sheet side={:bottom} aria-label="Copy by hand" on.close={@was_refused = false}>
+    <dialog.Dialog aria-label="Copy by hand" on.close={@was_refused = false}>
       <label>
         "This browser wouldn't copy the list, so select it here."
         <textarea readonly value={text}></textarea>
       </label>
-      <button class="push caps" on.click={@was_refused = false}>"Done"</button>
-    </dialog.Sheet>
+      <button class="push caps done" on.click={@was_refused = false}>"Done"</button>
+    </dialog.Dialog>
   }
 }
