@@ -25,6 +25,8 @@ test "the first wire to go live runs from Power down to Network" {
   expect tab.count(css(".wire")) == 15
   restore(tab, ["Power"])
   expect tab.attribute(css(".is-real .wire"), "points") == "35,36 35,47"
+  borrow(tab, "Network", "Key")
+  expect tab.attribute(css(".part.is-borrowed"), "transform") == "translate(0 47)"
 }
 
 test "while the picker is open, the diagram outlines what would be lost" {

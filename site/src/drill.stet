@@ -46,6 +46,7 @@ pub fn Drill.after_tap(self, tap: Tap, at: Moment) -> Drill {
   claim every system: System {
     result.is_restored(system) == (@is_restored(system) or tap == :restored(system))
   }
+
   claim every other: Tap { result.times(other) >= @times(other) }
 
   if tap is :restored(system) and @is_restored(system) { return self }

@@ -1,4 +1,4 @@
-import test_tabs { css, open_tab }
+import test_tabs { css, open_tab, wait }
 import ./thumb { borrow, restore, restore_everything, undo }
 
 with test_tabs
@@ -11,6 +11,7 @@ test "the fixes are shown and copied with the most damaging first" {
   borrow(tab, "Backups", "Key")
   tab.click("Fixes")
   expect tab.texts(css(".fix-count")) == ["2"]
+  expect tab.texts(css(".fix .callout")) == ["1", "2"]
   expect tab.texts(css(".damage")) == ["5 out", "2 out"]
   shown = tab.texts(css(".summary, .fix h3, .fix p"))
   expect shown == [
@@ -45,6 +46,16 @@ test "the list follows undo, back to when there was nothing to copy" {
   undo(tab)
   expect tab.has_text(css(".prose"), "Nothing to fix yet.")
   expect not tab.is_visible("Copy the list")
+}
+
+test "a list that's copied the next day has the day when the drill began" {
+  tab = open_tab("/")
+  restore(tab, ["Power"])
+  wait(24h)
+  restore(tab, ["Vault"])
+  tab.click("Fixes")
+  tab.click("Copy the list")
+  expect (tab.copied() else "").starts_with("Restore drill, Mar 1, 2027\n")
 }
 
 type LockedClipboard {}
