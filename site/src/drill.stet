@@ -1,6 +1,7 @@
 // A drill is the list of taps that were made in it. Everything else is worked out from that list,
 // so nothing can be left behind when a tap is taken back.
 import json { Json }
+import ./brief { was_borrowed_for, was_restored }
 import ./systems { System }
 
 // What can be borrowed, from the hardest to replace to the easiest.
@@ -28,10 +29,15 @@ pub fn Drill.new() -> Drill {
 
 pub fn Drill.times(self, tap: Tap) -> Int { @entries.count(entry => entry.tap == tap) }
 
-pub fn Drill.is_restored(self, system: System) -> Bool { @times(:restored(system)) > 0 }
+pub fn Drill.is_restored(self, system: System) -> Bool {
+  claim result == was_restored(self, system)
+
+  @times(:restored(system)) > 0
+}
 
 pub fn Drill.has_borrowed(self, system: System) -> Bool {
   claim result == any item: Item { @times(:borrowed(system, item)) > 0 }
+  claim result == was_borrowed_for(self, system)
 
   Item.all.any(item => @times(:borrowed(system, item)) > 0)
 }

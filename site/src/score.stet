@@ -1,4 +1,5 @@
 // The two scores, and where each system stands in them.
+import ./brief { depends_on, is_struck_out, was_borrowed_for, was_restored }
 import ./drill { Drill, Item, Tap }
 import ./systems { System, needs }
 
@@ -19,16 +20,26 @@ pub fn is_real(drill: Drill, system: System) -> Bool {
 
 // The systems whose borrowing strikes this one out, which may include itself.
 pub fn culprits(drill: Drill, system: System) -> List<System> {
+  claim result
+    == System.all.filter(other => depends_on(system, other) and was_borrowed_for(drill, other))
+
   System.all.filter(other => system.rests_on(other) and drill.has_borrowed(other))
 }
 
 // The systems that have to be restored before this one can count, which may include itself.
 pub fn awaited(drill: Drill, system: System) -> List<System> {
+  claim result
+    == System.all.filter(other => depends_on(system, other) and not was_restored(drill, other))
+
   System.all.filter(other => system.rests_on(other) and not drill.is_restored(other))
 }
 
+// The rows and the diagram are drawn from this. They strike out a system that's borrowed or struck.
 pub fn standing(drill: Drill, system: System) -> Standing {
   claim (result == :real) == is_real(drill, system)
+  claim (result is :borrowed | :struck) == is_struck_out(drill, system)
+  claim (result == :borrowed) == was_borrowed_for(drill, system)
+  claim (result == :down) == (not was_restored(drill, system) and not is_struck_out(drill, system))
 
   if is_real(drill, system) { return :real }
   if drill.has_borrowed(system) { return :borrowed }
@@ -47,13 +58,9 @@ pub fn real(drill: Drill) -> Int {
 // This is the brief's rule, said one wire at a time and straight from the taps, so that it shares
 // no helper with `is_real`. The wiring has no loops, so just one answer fits it.
 pub proof fn counts_only_on_clean_foundations(drill: Drill, system: System) {
-  spec was_restored = any entry in drill.entries { entry.tap == :restored(system) }
-  spec has_borrowed = any item: Item {
-    any entry in drill.entries { entry.tap == :borrowed(system, item) }
-  }
-
+  spec is_honest = was_restored(drill, system) and not was_borrowed_for(drill, system)
   spec needs_are_real = every need in needs(system) { is_real(drill, need) }
-  claim is_real(drill, system) == (was_restored and not has_borrowed and needs_are_real)
+  claim is_real(drill, system) == (is_honest and needs_are_real)
 }
 
 // A borrowing strikes out all that rests on its system, and nothing else.
@@ -66,9 +73,21 @@ pub proof fn borrowing_strikes_out(
 ) {
   spec after = before.after_tap(:borrowed(system, item), at)
   claim is_real(after, other) == (is_real(before, other) and not other.rests_on(system))
+  claim if depends_on(other, system) {
+    standing(after, other) is :borrowed | :struck
+  } else {
+    standing(after, other) == standing(before, other)
+  }
 }
 
-// The harm would be a team that looks better for having cheated.
+// One harm would be a team that's shown as having cheated when it was only slow.
+pub proof fn an_honest_team_has_no_strikes(drill: Drill, system: System) {
+  require every entry in drill.entries { entry.tap is :restored(_) }
+
+  claim standing(drill, system) is :down | :waiting | :real
+}
+
+// Another would be a team that looks better for having cheated.
 pub proof fn borrowing_never_helps(before: Drill, system: System, item: Item, at: Moment) {
   spec after = before.after_tap(:borrowed(system, item), at)
   claim running(after) == running(before)
@@ -91,6 +110,7 @@ pub proof fn no_tap_clears_a_borrowing(
 
   spec after = before.after_tap(tap, at)
   claim not is_real(after, system)
+  claim standing(after, system) is :borrowed | :struck
 
   // A tap only ever adds an entry, so the borrowing is still on record.
   prove after.has_borrowed(culprit)

@@ -1,5 +1,6 @@
 // The office's systems, and how they rely on each other.
 import json { Json }
+import ./brief { depends_on }
 
 // They're listed in an order in which they can be restored.
 pub table System | label: Str {
@@ -43,6 +44,7 @@ pub fn System.number(self) -> Int { Int(self) + 1 }
 
 // Whether this system is `other`, or relies on it through any number of wires.
 pub fn System.rests_on(self, other: System) -> Bool {
+  claim result == depends_on(self, other)
   claim terminates
   decreases Int(self)
 
