@@ -26,3 +26,13 @@ pub spec fn is_struck_out(drill: Drill, system: System) -> Bool {
     was_borrowed_for(drill, culprit) and depends_on(system, culprit)
   }
 }
+
+// "A system counts toward the real score only when it and everything it relies on were restored
+// without borrowing."
+pub spec fn is_really_back(drill: Drill, system: System) -> Bool {
+  every base: System {
+    if depends_on(system, base) {
+      was_restored(drill, base) and not was_borrowed_for(drill, base)
+    }
+  }
+}

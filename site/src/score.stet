@@ -1,5 +1,5 @@
 // The two scores, and where each system stands in them.
-import ./brief { depends_on, is_struck_out, was_borrowed_for, was_restored }
+import ./brief { depends_on, is_really_back, is_struck_out, was_borrowed_for, was_restored }
 import ./drill { Drill, Item, Tap }
 import ./systems { System, needs }
 
@@ -15,6 +15,8 @@ fn is_clean(drill: Drill, system: System) -> Bool {
 }
 
 pub fn is_real(drill: Drill, system: System) -> Bool {
+  claim result == is_really_back(drill, system)
+
   System.all.all(other => not system.rests_on(other) or is_clean(drill, other))
 }
 
@@ -47,9 +49,14 @@ pub fn standing(drill: Drill, system: System) -> Standing {
   if drill.is_restored(system) { :waiting } else { :down }
 }
 
-pub fn running(drill: Drill) -> Int { System.all.count(system => drill.is_restored(system)) }
+pub fn running(drill: Drill) -> Int {
+  claim result == System.all.count(system => was_restored(drill, system))
+
+  System.all.count(system => drill.is_restored(system))
+}
 
 pub fn real(drill: Drill) -> Int {
+  claim result == System.all.count(system => is_really_back(drill, system))
   claim result <= running(drill)
 
   System.all.count(system => is_real(drill, system))
@@ -61,6 +68,11 @@ pub proof fn counts_only_on_clean_foundations(drill: Drill, system: System) {
   spec is_honest = was_restored(drill, system) and not was_borrowed_for(drill, system)
   spec needs_are_real = every need in needs(system) { is_real(drill, need) }
   claim is_real(drill, system) == (is_honest and needs_are_real)
+}
+
+// The real score at the top is the number of rows that say "Really back".
+pub proof fn the_score_agrees_with_the_rows(drill: Drill) {
+  claim real(drill) == System.all.count(system => standing(drill, system) == :real)
 }
 
 // A borrowing strikes out all that rests on its system, and nothing else.
@@ -87,7 +99,16 @@ pub proof fn an_honest_team_has_no_strikes(drill: Drill, system: System) {
   claim standing(drill, system) is :down | :waiting | :real
 }
 
-// Another would be a team that looks better for having cheated.
+// Another would be a perfect drill that isn't given full marks, or full marks for one that wasn't.
+pub proof fn full_marks_mean_a_perfect_drill(drill: Drill) {
+  spec is_perfect = every system: System {
+    was_restored(drill, system) and not was_borrowed_for(drill, system)
+  }
+
+  claim (real(drill) == System.all.size) == is_perfect
+}
+
+// A third would be a team that looks better for having cheated.
 pub proof fn borrowing_never_helps(before: Drill, system: System, item: Item, at: Moment) {
   spec after = before.after_tap(:borrowed(system, item), at)
   claim running(after) == running(before)
