@@ -1,6 +1,7 @@
 // The brief's rules, said straight from the taps and the wires. Only claims use these, and they
 // share no helper with the code that they judge, so that one slip can't change both.
-import ./drill { Drill, Item }
+import ./drill { Drill, Entry, Item }
+import ./fixes { Fix }
 import ./systems { System, needs }
 
 pub spec fn was_restored(drill: Drill, system: System) -> Bool {
@@ -35,4 +36,37 @@ pub spec fn is_really_back(drill: Drill, system: System) -> Bool {
       was_restored(drill, base) and not was_borrowed_for(drill, base)
     }
   }
+}
+
+pub spec fn damage_of(fix: Fix) -> Int {
+  System.all.count(system => depends_on(system, fix.system))
+}
+
+// Written out here, so that reordering the picker's buttons can't quietly reorder the fixes.
+pub spec fn ease_of_replacing(item: Item) -> Int {
+  match item {
+    :key => 1
+    :password => 2
+    :document => 3
+    :installer => 4
+  }
+}
+
+// Whether `one` was borrowed before `other` ever was. That goes by the order of the taps and not by
+// their times, since a phone's clock can be put back.
+pub spec fn was_borrowed_first(entries: [Entry], one: Fix, other: Fix) -> Bool {
+  any at in 0..entries.size {
+    entries[at].tap == :borrowed(one.system, one.item)
+      and every earlier in 0..=at { entries[earlier].tap != :borrowed(other.system, other.item) }
+  }
+}
+
+// "The most damaging first." The brief leaves ties open, and README.md settles them.
+pub spec fn outranks(drill: Drill, one: Fix, other: Fix) -> Bool {
+  if damage_of(one) != damage_of(other) { return damage_of(one) > damage_of(other) }
+  if one.item != other.item {
+    return ease_of_replacing(one.item) < ease_of_replacing(other.item)
+  }
+
+  was_borrowed_first(drill.entries, one, other)
 }

@@ -1,4 +1,5 @@
 // Turns a drill's borrowings into a list of fixes, with the most damaging first.
+import ./brief { damage_of, outranks, was_borrowed_first }
 import ./drill { Drill, Item, Tap }
 import ./score
 import ./systems { System }
@@ -9,7 +10,7 @@ pub data Fix { system: System, item: Item }
 // How many systems the borrowing strikes out. Those that weren't restored are counted too, since
 // they'd be just as lost in a real disaster.
 pub fn Fix.damage(self) -> Int {
-  claim result == System.all.count(system => system.rests_on(@system))
+  claim result == damage_of(self)
 
   @system.fallout().size
 }
@@ -19,6 +20,9 @@ pub fn Fix.damage(self) -> Int {
 pub fn ranked(drill: Drill) -> List<Fix> {
   claim is_permutation(result, needed(drill))
   claim every i in 1..result.size { result[i - 1].damage() >= result[i].damage() }
+  claim every later in 0..result.size {
+    every earlier in 0..later { outranks(drill, result[earlier], result[later]) }
+  }
 
   var fixes = needed(drill)
   fixes.sort_by(fix => (-fix.damage(), Int(fix.item)))
@@ -33,6 +37,13 @@ fn needed(drill: Drill) -> List<Fix> {
 
   claim every later in 0..result.size {
     every earlier in 0..later { result[earlier] != result[later] }
+  }
+
+  // The sort is stable, so this order is what settles its last ties.
+  claim every later in 0..result.size {
+    every earlier in 0..later {
+      was_borrowed_first(drill.entries, result[earlier], result[later])
+    }
   }
 
   var fixes = List<Fix>()

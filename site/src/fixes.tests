@@ -20,6 +20,14 @@ test "a tie goes to what's harder to replace, and then to what was borrowed firs
   expect ranking(taps) == ["backups key 5", "logins key 5", "logins document 5"]
 }
 
+test "tied fixes keep the order of their first borrowings, and not that of the systems" {
+  taps: List<Tap> = [
+    :borrowed(:payroll, :key), :borrowed(:web_shop, :key), :borrowed(:help_desk, :key),
+    :borrowed(:help_desk, :key), :borrowed(:payroll, :key),
+  ]
+  expect ranking(taps) == ["payroll key 1", "web_shop key 1", "help_desk key 1"]
+}
+
 test "a forecast is the score of the same drill without those borrowings" (
   skipped: System?,
   extra: List<Tap>,
