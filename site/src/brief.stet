@@ -70,3 +70,24 @@ pub spec fn outranks(drill: Drill, one: Fix, other: Fix) -> Bool {
 
   was_borrowed_first(drill.entries, one, other)
 }
+
+pub spec fn times_borrowed(drill: Drill, fix: Fix) -> Int {
+  drill.entries.count(entry => entry.tap == :borrowed(fix.system, fix.item))
+}
+
+// Whether the system would really be back if the fixes in `made` had spared the team those
+// borrowings, and all else had gone the same way.
+pub spec fn would_be_back(drill: Drill, made: [Fix], system: System) -> Bool {
+  every base: System {
+    if depends_on(system, base) {
+      was_restored(drill, base) and every item: Item {
+        times_borrowed(drill, Fix { system: base, item }) == 0
+          or made.has(Fix { system: base, item })
+      }
+    }
+  }
+}
+
+pub spec fn score_after(drill: Drill, made: [Fix]) -> Int {
+  System.all.count(system => would_be_back(drill, made, system))
+}

@@ -34,11 +34,11 @@ view FixCard(number: Int, advice: Advice) {
   <li class="fix">
     <header>
       <span class="callout">"{number}"</span>
-      <h3 class="caps">{advice.headline}</h3>
+      <h3 class="caps">{advice.headline()}</h3>
       <b class="damage caps">"{advice.fix.damage()} out"</b>
     </header>
-    <p class="remedy"><ItemIcon item={advice.fix.item}/>{advice.remedy}</p>
-    <p class="loss">{advice.loss}</p>
+    <p class="remedy"><ItemIcon item={advice.fix.item}/>{advice.remedy()}</p>
+    <p class="loss">{advice.loss()}</p>
     <p class="outlook">{advice.outlook()}</p>
   </li>
 }

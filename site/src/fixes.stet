@@ -1,5 +1,8 @@
 // Turns a drill's borrowings into a list of fixes, with the most damaging first.
-import ./brief { damage_of, outranks, was_borrowed_first }
+import ./brief {
+  damage_of, depends_on, outranks, score_after, times_borrowed, was_borrowed_first, was_restored,
+  would_be_back,
+}
 import ./drill { Drill, Item, Tap }
 import ./score
 import ./systems { System }
@@ -58,8 +61,41 @@ fn needed(drill: Drill) -> List<Fix> {
 
 // What the real score would have been if every fix had been made but the `remaining` ones.
 pub fn score_with_only(drill: Drill, remaining: [Fix]) -> Int {
-  System.all.count(system => {
-    score.awaited(drill, system).is_empty()
-      and not remaining.any(fix => system.rests_on(fix.system))
-  })
+  System.all.count(system => survives(drill, remaining, system))
+}
+
+fn survives(drill: Drill, remaining: [Fix], system: System) -> Bool {
+  score.awaited(drill, system).is_empty() and not remaining.any(fix => system.rests_on(fix.system))
+}
+
+// The code leaves the lower fixes undone, where the report speaks of making the upper ones.
+pub proof fn forecast_is_the_score_after_fixing(drill: Drill, done: Int) {
+  require 0 <= done <= ranked(drill).size
+
+  spec made = ranked(drill)[..done]
+  spec remaining = ranked(drill)[done..]
+  claim score_with_only(drill, remaining) == score_after(drill, made)
+
+  // That's the same, since each borrowing is in just one of the two parts.
+  prove every fix: Fix {
+    remaining.has(fix) == (times_borrowed(drill, fix) > 0 and not made.has(fix))
+  }
+
+  prove every system in System.all {
+    survives(drill, remaining, system) == would_be_back(drill, made, system)
+  } by {
+    survivors_would_be_back(drill, made, remaining, system)
+  }
+}
+
+proof fn survivors_would_be_back(drill: Drill, made: [Fix], remaining: [Fix], system: System) {
+  require every fix: Fix {
+    remaining.has(fix) == (times_borrowed(drill, fix) > 0 and not made.has(fix))
+  }
+
+  claim survives(drill, remaining, system) == would_be_back(drill, made, system)
+
+  prove score.awaited(drill, system).is_empty() == every base: System {
+    if depends_on(system, base) { was_restored(drill, base) }
+  }
 }

@@ -1,4 +1,5 @@
 // The list of fixes in words. The screen and the clipboard are both filled from one Report.
+import ./brief { depends_on, score_after, times_borrowed }
 import ./drill { Drill }
 import ./fixes { Fix }
 import ./score
@@ -7,9 +8,8 @@ import ./systems { System, in_words }
 
 pub data Advice {
   key fix: Fix,
-  headline: Text,
-  remedy: Text,
-  loss: Text,
+  borrowings: Int,
+  struck_out: List<System>,
   // The real score if this fix and all those above it had been made.
   forecast: Int,
 }
@@ -18,15 +18,23 @@ pub data Report { summary: Text, advice: List<Advice>, unrestored: Text? }
 
 pub fn Report.new(drill: Drill) -> Report {
   claim result.advice.map(advice => advice.fix) == fixes.ranked(drill)
+  claim every advice in result.advice { advice.borrowings == times_borrowed(drill, advice.fix) }
+  claim every advice in result.advice {
+    advice.struck_out == System.all.filter(system => depends_on(system, advice.fix.system))
+  }
+
+  claim every place, advice in result.advice {
+    advice.forecast == score_after(drill, fixes.ranked(drill)[..place + 1])
+  }
 
   ranked = fixes.ranked(drill)
   var advice = List<Advice>()
   for place, fix in ranked {
+    proof fixes.forecast_is_the_score_after_fixing(drill, place + 1)
     advice.push(Advice {
       fix,
-      headline: headline(drill, fix),
-      remedy: remedy(fix),
-      loss: "Strikes out {in_words(fix.system.fallout())}.",
+      borrowings: drill.times(:borrowed(fix.system, fix.item)),
+      struck_out: fix.system.fallout(),
       forecast: fixes.score_with_only(drill, ranked[place + 1..]),
     })
   }
@@ -44,10 +52,11 @@ fn summary(drill: Drill) -> Text {
   "{running}, and {score.real(drill)} would really have come back. {borrowing}"
 }
 
-fn headline(drill: Drill, fix: Fix) -> Text {
-  times = drill.times(:borrowed(fix.system, fix.item))
-  "{fix.system.label}: {fix.item.name} borrowed {how_often(times)}"
+pub fn Advice.headline(self) -> Text {
+  "{@fix.system.label}: {@fix.item.name} borrowed {how_often(@borrowings)}"
 }
+
+pub fn Advice.loss(self) -> Text { "Strikes out {in_words(@struck_out)}." }
 
 fn how_often(times: Int) -> Text {
   match times {
@@ -58,9 +67,9 @@ fn how_often(times: Int) -> Text {
 }
 
 // She records only the kind of thing, so the particular one is given as an example.
-fn remedy(fix: Fix) -> Text {
-  things = "its {fix.item.name}s, such as the {spare_name(fix.system, fix.item)},"
-  match fix.item {
+pub fn Advice.remedy(self) -> Text {
+  things = "its {@fix.item.name}s, such as the {spare_name(@fix.system, @fix.item)},"
+  match @fix.item {
     :key => "Keep spares of {things} in an off-site safe."
     :password => "Seal {things} in a break-glass envelope held off site."
     :document => "Print {things} for the off-site recovery binder."
@@ -85,7 +94,7 @@ pub fn Report.to_plain_text(self, date: Str) -> Text {
   paragraphs.join("\n\n")
 }
 
-fn Advice.lines(self) -> List<Text> { [@headline, @remedy, @loss, @outlook()] }
+fn Advice.lines(self) -> List<Text> { [@headline(), @remedy(), @loss(), @outlook()] }
 
 pub fn Advice.outlook(self) -> Text {
   "Real score with the fixes down to here: {@forecast} of {System.all.size}."
