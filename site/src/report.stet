@@ -1,5 +1,7 @@
 // The list of fixes in words. The screen and the clipboard are both filled from one Report.
-import ./brief { depends_on, score_after, times_borrowed }
+import ./brief {
+  depends_on, is_really_back, score_after, times_borrowed, was_restored, would_be_back,
+}
 import ./drill { Drill }
 import ./fixes { Fix }
 import ./score
@@ -98,4 +100,42 @@ fn Advice.lines(self) -> List<Text> { [@headline(), @remedy(), @loss(), @outlook
 
 pub fn Advice.outlook(self) -> Text {
   "Real score with the fixes down to here: {@forecast} of {System.all.size}."
+}
+
+// The harm would be a forecast that promises more than was ever running, or that makes a fix look
+// like a step backward, so that it's dropped.
+pub proof fn forecasts_climb_from_the_real_score(drill: Drill, place: Int) {
+  require 0 <= place < Report(drill).advice.size
+
+  spec advice = Report(drill).advice
+  spec previous = if place == 0 { score.real(drill) } else { advice[place - 1].forecast }
+  claim previous <= advice[place].forecast <= score.running(drill)
+
+  spec ranked = fixes.ranked(drill)
+  no_fixes_leave_the_real_score(drill, ranked[..place])
+  more_fixes_never_hurt(drill, ranked[..place], ranked[..place + 1])
+}
+
+proof fn no_fixes_leave_the_real_score(drill: Drill, made: [Fix]) {
+  claim if made.is_empty() { score_after(drill, made) == score.real(drill) }
+
+  prove if made.is_empty() {
+    every system in System.all {
+      would_be_back(drill, made, system) == is_really_back(drill, system)
+    }
+  }
+}
+
+proof fn more_fixes_never_hurt(drill: Drill, fewer: [Fix], more: [Fix]) {
+  require every fix in fewer { more.has(fix) }
+
+  claim score_after(drill, fewer) <= score_after(drill, more) <= score.running(drill)
+
+  prove every system in System.all {
+    if would_be_back(drill, fewer, system) { would_be_back(drill, more, system) }
+  }
+
+  prove every system in System.all {
+    if would_be_back(drill, more, system) { was_restored(drill, system) }
+  }
 }
