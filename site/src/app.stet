@@ -10,12 +10,16 @@ import ./fix_list { FixList }
 import ./logbook { Logbook }
 import ./scoreboard { Scoreboard }
 import ./session
+import ./hand
 
 // There's seldom any signal among the racks, so after one visit the page opens without a network.
 const config = site.Config { base: "./", offline: site.Offline { files: ["icon.svg"] } }
 
 // A drill is never erased unless she has agreed to it.
 claim before session.erase() { dialog.confirm returned true }
+
+// Nor can a handler go around that, by saving over the drill in some other way.
+claim never uses Storage.set except [session.record, session.undo, session.erase, hand.choose]
 
 with Copier = BrowserCopier {}
 

@@ -79,3 +79,10 @@ pub proof fn undo_reverses_one_tap(before: Drill, tap: Tap, at: Moment) {
   spec after = before.after_tap(tap, at)
   claim if after != before { after.after_undo() == before }
 }
+
+// The harm would be an Undo button that names one tap, and takes back some other.
+pub proof fn undo_takes_back_the_tap_that_it_names(drill: Drill, tap: Tap) {
+  spec taken_back = if drill.last_tap() == tap { 1 } else { 0 }
+  claim drill.after_undo().times(tap) == drill.times(tap) - taken_back
+  claim (drill.last_tap() is none) == drill.entries.is_empty()
+}

@@ -5,9 +5,11 @@ live store = storage.slot("left-handed", false)
 
 pub live is_left = @store.value
 
+fn choose(is_left_handed: Bool) { @store.set(is_left_handed) }
+
 pub view HandSwitch(...label) {
   <label ...>
-    <input type="checkbox" role="switch" checked={@is_left} on.change={@store.set(checked)}/>
+    <input type="checkbox" role="switch" checked={@is_left} on.change={choose(checked)}/>
     "Buttons under my left thumb"
   </label>
 }
