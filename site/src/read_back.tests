@@ -1,0 +1,99 @@
+// No claim says what a view draws, so these read the whole page back, and compare it with paper.
+import json
+import test_tabs { BrowserTab, css, open_tab }
+import ./drill { Item, Tap }
+import ./helpers { drill_of }
+import ./paper { Line }
+import ./systems { System }
+import ./thumb { borrow, restore, scores, undo }
+
+with test_tabs
+
+fn labels(named: [System]) -> List<Text> { named.map(system => "{system.label}") }
+
+fn expect_systems(tab: BrowserTab, taps: [Tap]) {
+  tally = paper.tally(taps)
+  tab.click("Systems")
+  expect scores(tab) == ["{tally.running.size}", "{tally.real.size}"]
+  for (row, part, expected) in [
+    (":has(.latched)", ".running", tally.running),
+    (".is-real", ".is-real", tally.real),
+    (".is-waiting", ".is-waiting", tally.waiting),
+    (".is-borrowed", ".is-borrowed", tally.borrowed),
+    (":is(.is-borrowed, .is-struck)", ":has(.strike)", tally.struck_out),
+  ] {
+    expect tab.texts(css(".system{row} h2")) == labels(expected)
+    expect tab.texts(css(".part{part} .name")) == labels(expected)
+  }
+}
+
+fn sentences(line: Line) -> List<Text> {
+  times = ["once", "twice"].get(line.times - 1) else "{line.times} times"
+  names = labels(line.lost)
+  others = if names.size == 1 { "" } else { "{names[..names.size - 1].join(", ")} and " }
+  [
+    "{line.system.label}: {line.item.name} borrowed {times}",
+    "Strikes out {others}{names[names.size - 1]}.",
+    "Real score with the fixes down to here: {line.forecast} of 12.",
+  ]
+}
+
+fn expect_fixes(tab: BrowserTab, taps: [Tap]) {
+  lines = paper.fix_lines(taps)
+  tab.click("Fixes")
+  expect tab.texts(css(".fix h3, .loss, .outlook")) == lines.flat_map(sentences)
+  expect tab.texts(css(".damage")) == lines.map(line => "{line.lost.size} out")
+  if lines.is_empty() { return }
+
+  remedies = tab.texts(css(".remedy"))
+  tab.click("Copy the list")
+  copied = tab.copied() else ""
+  var expected = "Fixes, most damaging first:"
+  for place, line in lines {
+    said = sentences(line)
+    expected += "\n\n{place + 1}. {said[0]}\n   {remedies[place]}\n   {said[1]}\n   {said[2]}"
+  }
+
+  expect copied.contains(expected)
+}
+
+// A drill in which most systems are up is the likeliest to tell the standings apart.
+type Few = List<System> where it.size <= 3
+
+test "any drill is shown as it is on paper, before an undo and after it" (
+  down: Few,
+  extra: List<Tap>,
+) {
+  set_time_limit(120s)
+  restored = System.all.filter(system => not down.has(system)).map(system => Tap.restored(system))
+  saved = drill_of(restored + extra)
+  taps = saved.entries.map(entry => entry.tap)
+  tab = open_tab("/")
+  tab.store(:unsent, "drill", json.encode(saved))
+  tab.reload()
+  expect_systems(tab, taps)
+  expect_fixes(tab, taps)
+  undo(tab)
+  expect_fixes(tab, taps[..taps.size - 1])
+  expect_systems(tab, taps[..taps.size - 1])
+}
+
+test "every button makes its own tap, up to a list of all 48 fixes" {
+  set_time_limit(120s)
+  tab = open_tab("/")
+  var taps = List<Tap>()
+  for system in System.all.reversed() {
+    restore(tab, [system.label])
+    taps.push(:restored(system))
+    expect_systems(tab, taps)
+    for item in Item.all.reversed() {
+      borrow(tab, system.label, item.label)
+      taps.push(:borrowed(system, item))
+    }
+
+    expect_systems(tab, taps)
+  }
+
+  expect_fixes(tab, taps)
+  expect tab.texts(css(".fix-count")) == ["48"]
+}
