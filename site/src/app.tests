@@ -63,6 +63,19 @@ test "she's told if a tap can't be saved" {
   expect scores(tab) == ["2", "2"]
 }
 
+test "with storage full, Undo is still under her thumb, and the warning stays" {
+  tab = open_tab("/")
+  tab.resize(390, 760)
+  tab.set_storage_full(true)
+  restore(tab, ["Power", "Network"])
+  button = tab.bounding_box(css(".undo"))
+  tab.point_at(css("html"), button.x + button.width * 0.7, button.y + 15)
+  tab.pointer_down()
+  tab.pointer_up()
+  restore(tab, ["Vault"])
+  expect (scores(tab), tab.has_text(role(:alert), "saved")) == (["2", "2"], true)
+}
+
 test "after any fumbling, the scores agree with the buttons and the diagram" {
   set_time_limit(120s)
   tab = open_tab("/")
