@@ -1,0 +1,85 @@
+import json
+import test_tabs { BrowserTab, css, open_tab, role }
+import ./drill { Drill }
+import ./systems { System }
+import ./thumb { borrow, restore, scores, undo }
+import ./wording
+
+with test_tabs
+
+type Step = restore(System) | borrow(System) | undo | new_drill | dismiss | set_full(Bool) | reload
+type Steps = List<Step> where it.size <= 12
+
+fn take_step(tab: BrowserTab, step: Step) {
+  has_taps = tab.is_enabled(css(".undo"))
+  match step {
+    :restore(system) => restore(tab, [system.label])
+    :borrow(system) => borrow(tab, system.label, "Key")
+    :undo => if has_taps { undo(tab) }
+    :new_drill => if has_taps {
+      for label in ["Log", "New drill", "Clear it all"] { tab.click(label) }
+    }
+    :dismiss => if tab.is_visible("Dismiss") { tab.click("Dismiss") }
+    :set_full(is_full) => tab.set_storage_full(is_full)
+    :reload => tab.reload()
+  }
+}
+
+fn saved_log(tab: BrowserTab) -> List<Text> {
+  text = tab.stored(:unsent, "drill") else return []
+  json.decode<Drill>(text).entries.reversed().map(entry => wording.tap_name(entry.tap))
+}
+
+test "every section warns her for as long as a reload would change the drill" (steps: Steps) {
+  tab = open_tab("/")
+  restore(tab, ["Power"])
+  tab.set_storage_full(true)
+  for step in steps {
+    saved_before = saved_log(tab)
+    take_step(tab, step)
+    tab.click("Log")
+    is_at_risk = tab.texts(css(".event")) != saved_log(tab)
+    has_just_saved = saved_log(tab) != saved_before
+    for section in ["Log", "Fixes", "Systems"] {
+      tab.click(section)
+      warnings = tab.texts(role(:alert)).count(text => text.contains("saved"))
+      if is_at_risk { expect warnings == 1 }
+      if has_just_saved { expect warnings == 0 }
+    }
+  }
+}
+
+type Trouble = unsaved_tap | unsaved_switch | damaged_drill
+
+test "a warning is in sight wherever she has scrolled to, and covers or moves no button" {
+  set_time_limit(120s)
+  (width, height) = each((320, 568), (390, 760), (740, 340))
+  tab = open_tab("/")
+  tab.resize(width, height)
+  restore(tab, ["Web shop"])
+  tab.hover("Buttons under my left thumb")
+  row_top = tab.bounding_box("Web shop restored").y
+  trouble = each(Trouble.unsaved_tap, :unsaved_switch, :damaged_drill)
+  tab.set_storage_full(trouble != :damaged_drill)
+  match trouble {
+    :unsaved_tap => borrow(tab, "Web shop", "Key")
+    :unsaved_switch => tab.click("Buttons under my left thumb")
+    :damaged_drill => tab.store(:unsent, "drill", "scorched")
+  }
+
+  warning = tab.bounding_box(role(:alert))
+  expect warning.y >= 0 and warning.y + warning.height <= F64(height)
+  for part in [".readout", "footer"] { expect not warning.overlaps(tab.bounding_box(css(part))) }
+  expect tab.bounding_box("Web shop restored").y == row_top
+}
+
+test "if the saved drill is damaged while the page is open, hers isn't called a new one" {
+  tab = open_tab("/")
+  restore(tab, ["Power"])
+  tab.store(:unsent, "drill", "scorched")
+  expect tab.texts(role(:alert))
+    == ["The saved drill couldn't be read. The next tap saves this one."]
+  restore(tab, ["Vault"])
+  tab.reload()
+  expect scores(tab) == ["2", "2"] and tab.count(role(:alert)) == 0
+}
