@@ -11,6 +11,7 @@ import ./logbook { Logbook }
 import ./scoreboard { Scoreboard }
 import ./session
 import ./hand
+import ./warnings { Warnings }
 
 // There's seldom any signal among the racks, so after one visit the page opens without a network.
 const config = site.Config { base: "./", offline: site.Offline { files: ["icon.svg"] } }
@@ -40,6 +41,7 @@ view Page() {
           :log => <Logbook on.restart={@section = :systems}/>
         }
       </tabs.Panel>
+      <Warnings/>
       <Dock section={edit @section}/>
     </div>
     <toasts.ToastList/>

@@ -52,7 +52,7 @@ test "she's told if the saved drill is damaged, and can carry on" {
   tab.reload()
   expect tab.is_visible("The saved drill couldn't be read, so this is a new one.")
   restore(tab, ["Power"])
-  expect scores(tab) == ["1", "1"] and tab.count(css(".briefing")) == 1
+  expect scores(tab) == ["1", "1"] and tab.count(role(:alert)) == 0
 }
 
 test "she's told if a tap can't be saved" {

@@ -14,11 +14,6 @@ pub var borrower: System? = none
 pub view Checklist(is_shown: Bool) {
   // It's hidden and not removed, so that she comes back to the place where she left it.
   <div class="leaf" class.mirrored={hand.is_left} hidden={not is_shown}>
-    if session.is_unreadable {
-      <p class="briefing danger" role="alert">
-        "The saved drill couldn't be read, so this is a new one."
-      </p>
-    }
     <p class="briefing">
       "The office has burned down. Tap " <b>"Restored"</b> " as each system comes up, and "
       <b>"Borrowed"</b> " whenever someone uses a thing that was inside."

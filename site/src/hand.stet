@@ -1,9 +1,10 @@
 // Which thumb she uses. The buttons go on that side.
 import storage
 
-live store = storage.slot("left-handed", false)
+live store = storage.slot("left-handed", false, shows_notice: false)
 
 pub live is_left = @store.value
+pub live is_unsaved = @store.has_failed
 
 fn choose(is_left_handed: Bool) { @store.set(is_left_handed) }
 

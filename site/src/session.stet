@@ -4,9 +4,10 @@ import widgets/dialog
 import ./drill { Drill, Tap }
 
 // A phone may kill its browser at any moment, and this area survives that.
-live store = storage.slot("drill", Drill(), area: :unsent)
+live store = storage.slot("drill", Drill(), area: :unsent, shows_notice: false)
 
 pub live current = @store.value
+pub live is_unsaved = @store.has_failed
 pub live is_unreadable = @store.is_unreadable
 
 pub fn record(tap: Tap) {

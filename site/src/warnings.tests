@@ -1,4 +1,5 @@
 import json
+import random
 import test_tabs { BrowserTab, css, open_tab, role }
 import ./drill { Drill }
 import ./systems { System }
@@ -7,20 +8,20 @@ import ./wording
 
 with test_tabs
 
-type Step = restore(System) | borrow(System) | undo | new_drill | dismiss | set_full(Bool) | reload
-type Steps = List<Step> where it.size <= 12
+type Step = restore | borrow | undo | new_drill | dismiss | fill_storage | free_storage | reload
 
-fn take_step(tab: BrowserTab, step: Step) {
+fn take_step(tab: BrowserTab, step: Step, system: System) {
   has_taps = tab.is_enabled(css(".undo"))
   match step {
-    :restore(system) => restore(tab, [system.label])
-    :borrow(system) => borrow(tab, system.label, "Key")
+    :restore => restore(tab, [system.label])
+    :borrow => borrow(tab, system.label, "Key")
     :undo => if has_taps { undo(tab) }
     :new_drill => if has_taps {
       for label in ["Log", "New drill", "Clear it all"] { tab.click(label) }
     }
     :dismiss => if tab.is_visible("Dismiss") { tab.click("Dismiss") }
-    :set_full(is_full) => tab.set_storage_full(is_full)
+    :fill_storage => tab.set_storage_full(true)
+    :free_storage => tab.set_storage_full(false)
     :reload => tab.reload()
   }
 }
@@ -30,13 +31,16 @@ fn saved_log(tab: BrowserTab) -> List<Text> {
   json.decode<Drill>(text).entries.reversed().map(entry => wording.tap_name(entry.tap))
 }
 
-test "every section warns her for as long as a reload would change the drill" (steps: Steps) {
+// It takes a few long walks, since a page is too slow to open for hundreds of short ones.
+test "every section warns her for as long as a reload would change the drill" {
+  set_time_limit(120s)
+  var dice = random.new(each(1, 2, 3, 4))
   tab = open_tab("/")
   restore(tab, ["Power"])
   tab.set_storage_full(true)
-  for step in steps {
+  for _ in 0..30 {
     saved_before = saved_log(tab)
-    take_step(tab, step)
+    take_step(tab, Step.all[dice.below(Step.all.size)], System.all[dice.below(3)])
     tab.click("Log")
     is_at_risk = tab.texts(css(".event")) != saved_log(tab)
     has_just_saved = saved_log(tab) != saved_before
