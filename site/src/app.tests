@@ -1,4 +1,6 @@
+import json
 import test_tabs { css, open_tab, role }
+import ./helpers { drill_of }
 import ./thumb { restore, scores, undo }
 
 with test_tabs
@@ -44,6 +46,21 @@ test "two tabs keep one tally" {
   expect scores(first) == ["2", "2"]
   undo(first)
   expect scores(second) == ["1", "1"]
+}
+
+test "Undo in a tab that slept through a borrowing doesn't take back that borrowing unseen" {
+  tab = open_tab("/")
+  restore(tab, ["Power"])
+  tab.hide()
+  newer = drill_of([:restored(:power), :borrowed(:power, :key)])
+  tab.store(:unsent, "drill", json.encode(newer), is_heard: false)
+  tab.show()
+  expect tab.texts(css(".undo small")) == ["Power restored"]
+  undo(tab)
+  expect scores(tab) == ["1", "0"]
+  expect tab.texts(css(".undo small")) == ["Power key borrowed"]
+  undo(tab)
+  expect scores(tab) == ["1", "1"]
 }
 
 test "she's told if the saved drill is damaged, and can carry on" {
