@@ -37,7 +37,11 @@ pub view Dock(edit section: Section) {
 view UndoButton() {
   live last = session.current.last_tap()
 
-  <button class="push undo" disabled={@last is none} on.click={session.undo()}>
+  <button
+    class="push undo"
+    disabled={@last is none}
+    on.click={if @last is some(tap) { session.undo(tap) }}
+  >
     <Icon name={icons.undo_2}/>
     <span>
       <b class="caps">"Undo "</b>

@@ -59,7 +59,7 @@ pub fn Drill.after_tap(self, tap: Tap, at: Moment) -> Drill {
   Drill { entries: copy @entries + [Entry { tap, at }] }
 }
 
-pub fn Drill.after_undo(self) -> Drill {
+pub fn Drill.after_undo(self, _named: Tap) -> Drill {
   if @entries.is_empty() { return self }
   Drill { entries: @entries[..@entries.size - 1] }
 }
@@ -77,12 +77,13 @@ pub proof fn restoring_twice_is_restoring_once(
 // Undo puts back the very drill that there was before the tap, and so both of its scores.
 pub proof fn undo_reverses_one_tap(before: Drill, tap: Tap, at: Moment) {
   spec after = before.after_tap(tap, at)
-  claim if after != before { after.after_undo() == before }
+  claim if after != before { after.after_undo(tap) == before }
 }
 
-// The harm would be an Undo button that names one tap, and takes back some other.
-pub proof fn undo_takes_back_the_tap_that_it_names(drill: Drill, tap: Tap) {
-  spec taken_back = if drill.last_tap() == tap { 1 } else { 0 }
-  claim drill.after_undo().times(tap) == drill.times(tap) - taken_back
+// The harm would be an Undo button that names one tap, and takes back some other. It may have been
+// drawn from an older drill, so this covers any name.
+pub proof fn undo_takes_back_the_tap_that_it_names(drill: Drill, named: Tap, tap: Tap) {
+  spec taken_back = if tap == named and drill.last_tap() == tap { 1 } else { 0 }
+  claim drill.after_undo(named).times(tap) == drill.times(tap) - taken_back
   claim (drill.last_tap() is none) == drill.entries.is_empty()
 }

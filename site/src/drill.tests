@@ -8,8 +8,9 @@ test "a second tap on restored leaves no trace" {
 test "undo takes back one tap at a time, and stops at the start" {
   drill = drill_of([:restored(:power), :borrowed(:vault, :key)])
   expect drill.last_tap() == Tap.borrowed(:vault, :key)
-  expect drill.after_undo() == drill_of([:restored(:power)])
-  expect drill.after_undo().after_undo().after_undo() == Drill()
+  earlier = drill.after_undo(:borrowed(:vault, :key))
+  expect earlier == drill_of([:restored(:power)])
+  expect earlier.after_undo(:restored(:power)).after_undo(:restored(:power)) == Drill()
 }
 
 test "every borrowing is counted, and none of them restores the system" {

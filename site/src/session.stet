@@ -15,7 +15,7 @@ pub fn record(tap: Tap) {
   @store.change(it => it = it.after_tap(tap, now))
 }
 
-pub fn undo() { @store.change(it => it = it.after_undo()) }
+pub fn undo(named: Tap) { @store.change(it => it = it.after_undo(named)) }
 
 // Returns whether she agreed.
 pub fn offer_new_drill() -> Bool {
