@@ -59,8 +59,9 @@ pub fn Drill.after_tap(self, tap: Tap, at: Moment) -> Drill {
   Drill { entries: copy @entries + [Entry { tap, at }] }
 }
 
-pub fn Drill.after_undo(self, _named: Tap) -> Drill {
-  if @entries.is_empty() { return self }
+// `named` is the tap that she saw on the button. It may not be the last, if another tab has saved.
+pub fn Drill.after_undo(self, named: Tap) -> Drill {
+  if @last_tap() != named { return self }
   Drill { entries: @entries[..@entries.size - 1] }
 }
 
