@@ -12,6 +12,13 @@ test "the buttons move to the left thumb, and stay there" {
   expect tab.bounding_box("Power restored").x < 20 and tab.bounding_box(css(".undo")).x < 20
 }
 
+test "on a sideways phone, the buttons move to the left thumb too" {
+  tab = open_tab("/")
+  tab.resize(740, 340)
+  tab.click("Buttons under my left thumb")
+  expect tab.bounding_box("Web shop restored").x < 20
+}
+
 test "on a phone the buttons are big, and hold still while the scores stay in sight" {
   set_time_limit(120s)
   (width, height) = each((320, 568), (390, 760), (740, 340))
