@@ -1,5 +1,5 @@
-import test_tabs { css, open_tab }
-import ./thumb { borrow, restore }
+import test_tabs { BoundingBox, css, open_tab }
+import ./thumb { borrow, cancel_picker, open_picker, restore }
 
 with test_tabs
 
@@ -17,6 +17,35 @@ test "on a sideways phone, the buttons move to the left thumb too" {
   tab.resize(740, 340)
   tab.click("Buttons under my left thumb")
   expect tab.bounding_box("Web shop restored").x < 20
+}
+
+// How far the nearer side of the box is from the thumb's edge of the screen.
+fn stretch(box: BoundingBox, width: Int, is_left: Bool) -> F64 {
+  if is_left { box.x } else { F64(width) - box.x - box.width }
+}
+
+test "however she holds the phone, the buttons of each section and the picker are in reach" {
+  set_time_limit(120s)
+  (width, height) = each((320, 568), (390, 760), (640, 280), (840, 390))
+  is_left_handed = each(false, true)
+  tab = open_tab("/")
+  tab.resize(width, height)
+  if is_left_handed { tab.click("Buttons under my left thumb") }
+  restore(tab, ["Power"])
+  for box in tab.bounding_boxes(css("button.restored, .undo")) {
+    expect stretch(box, width, is_left_handed) < 30
+  }
+
+  open_picker(tab, "Vault")
+  var buttons = tab.bounding_boxes(css("button"))
+  cancel_picker(tab)
+  for section in ["Fixes", "Log"] {
+    tab.click(section)
+    buttons += tab.bounding_boxes(css("button"))
+  }
+
+  // A thumb can cross an upright phone.
+  for box in buttons { expect stretch(box, width, is_left_handed) < 390 }
 }
 
 test "on a phone the buttons are big, and hold still while the scores stay in sight" {
