@@ -27,7 +27,7 @@ with Copier = BrowserCopier {}
 view Page() {
   var section = Section.systems
 
-  <main>
+  <main class.mirrored={hand.is_left}>
     <div class="readout">
       <Scoreboard drill={session.current}/>
       <Diagram drill={session.current} at_risk={checklist.borrower}/>

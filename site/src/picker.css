@@ -63,6 +63,7 @@ h2 {
 @media (min-width: 35rem) and (orientation: landscape) {
   /* A sheet makes itself as wide as the window, where it would hide the scores. */
   .picker { width: clamp(20rem, 42%, 32rem) !important; margin-inline: auto 0 !important }
+  .picker.mirrored { margin-inline: 0 auto !important }
   .picker::backdrop { background: rgb(0 0 0 / 15%) }
 }
 

@@ -2,6 +2,7 @@
 import icons { Icon }
 import widgets/dialog
 import ./drill { Item }
+import ./hand
 import ./session
 import ./spares { spare_name }
 import ./systems { System }
@@ -34,6 +35,7 @@ pub view Picker(system: System, on.close) {
   <dialog.Sheet
     side={:bottom}
     class="picker"
+    class.mirrored={hand.is_left}
     class.closing={answer.running}
     aria-labelledby="question"
     on.close={answer(none)}
