@@ -30,3 +30,13 @@ test "a new drill begins only if she agrees, and leaves nothing to undo" {
   tab.click("Log")
   expect tab.is_disabled("New drill") and tab.count(css(".event")) == 0
 }
+
+test "on a sideways phone, she can read the question before she clears the drill" {
+  tab = open_tab("/")
+  tab.resize(640, 280)
+  restore(tab, ["Power"])
+  tab.click("Log")
+  tab.click("New drill")
+  wait(500ms)
+  expect tab.bounding_box(css("dialog h2")).y >= 0
+}
