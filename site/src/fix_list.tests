@@ -1,4 +1,5 @@
 import test_tabs { css, open_tab, wait }
+import ./helpers { LockedClipboard }
 import ./thumb { borrow, restore, restore_everything, undo }
 
 with test_tabs
@@ -56,12 +57,6 @@ test "a list that's copied the next day has the day when the drill began" {
   tab.click("Fixes")
   tab.click("Copy the list")
   expect (tab.copied() else "").starts_with("Restore drill, Mar 1, 2027\n")
-}
-
-type LockedClipboard {}
-
-LockedClipboard is Copier {
-  fn write(self, _text: Str) -> Copier.write { :refused }
 }
 
 test "if the browser won't copy, the list is offered as text" with Copier = LockedClipboard {} {

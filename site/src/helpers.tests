@@ -1,3 +1,4 @@
+import ./copier { Copier }
 import ./drill { Drill, Tap }
 import ./systems { System }
 
@@ -10,3 +11,9 @@ pub fn drill_of(taps: [Tap]) -> Drill {
 }
 
 pub fn restore_all() -> List<Tap> { System.all.map(system => Tap.restored(system)) }
+
+pub data LockedClipboard {}
+
+pub LockedClipboard is Copier {
+  fn write(self, _text: Str) -> Copier.write { :refused }
+}

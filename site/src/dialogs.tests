@@ -1,0 +1,42 @@
+// Where the three dialogs land on a phone.
+import test_tabs { BrowserTab, css, open_tab, wait }
+import ./copier { Copier }
+import ./helpers { LockedClipboard }
+import ./thumb { cancel_picker, open_picker, restore }
+
+with test_tabs
+with Copier = LockedClipboard {}
+
+fn expect_all_in_sight(tab: BrowserTab, height: Int) {
+  wait(500ms)
+  frame = tab.bounding_box(css("dialog"))
+  expect frame.y >= 0 and frame.y + frame.height <= F64(height)
+  for part in tab.bounding_boxes(css("dialog :is(h2, p, label, button)")) {
+    expect part.y >= frame.y and part.y + part.height <= frame.y + frame.height
+  }
+}
+
+test "each dialog shows all its words and buttons, and Clear it all isn't over New drill" {
+  set_time_limit(120s)
+  (width, height) = each((320, 568), (390, 760), (568, 280), (740, 340), (840, 390))
+  tab = open_tab("/")
+  tab.resize(width, height)
+
+  // The warning about storage lifts New drill.
+  tab.set_storage_full(each(false, true))
+  restore(tab, ["Power"])
+  open_picker(tab, "Database")
+  expect_all_in_sight(tab, height)
+  cancel_picker(tab)
+
+  tab.click("Fixes")
+  tab.click("Copy the list")
+  expect_all_in_sight(tab, height)
+  tab.click("Done")
+
+  tab.click("Log")
+  opener = tab.bounding_box("New drill")
+  tab.click("New drill")
+  expect_all_in_sight(tab, height)
+  expect not tab.bounding_box("Clear it all").overlaps(opener)
+}
