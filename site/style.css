@@ -113,6 +113,26 @@ button {
 
 .toasts { --toasts-inset: auto 0.75rem 9rem auto }
 
-/* A question is in reach of the thumb, but clear of the button that asked it. */
-dialog.confirm { margin-block: auto 9rem }
+/* A question is in reach of the thumb, but clear of the button that asked it, even when a warning
+   has lifted that. */
+dialog.confirm { margin-block: auto 12rem }
 .confirm-buttons > button { flex: 1; min-height: 3rem }
+
+@media (max-height: 28rem) {
+  dialog.confirm { margin-block: 0.5rem auto; padding: 0.75rem }
+}
+
+/* On a sideways phone, that leaves only a strip along the top. */
+@media (max-height: 28rem) and (min-width: 35rem) {
+  dialog.confirm {
+    display: grid;
+    grid-template-columns: auto auto;
+    gap: 0.25rem 1rem;
+    width: calc(100% - 1rem);
+    max-width: none;
+
+    & > * { margin: 0 }
+    & > .confirm-buttons { grid-area: 1 / 2 / 3; align-self: start; flex-wrap: nowrap }
+    .mirrored & > .confirm-buttons { grid-column: 1 }
+  }
+}

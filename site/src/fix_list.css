@@ -35,5 +35,5 @@ h3 { flex: 1; margin: 0; font-size: 0.95rem; letter-spacing: 0; line-height: 1.1
   background: var(--idle-wash);
 }
 
-textarea { max-height: 45dvh }
+textarea { max-height: min(45dvh, 100dvh - 13rem) }
 .done { width: 100% }

@@ -72,3 +72,9 @@ h2 {
   .push { min-height: 3.75rem }
   .push small { display: none }
 }
+
+@media (max-height: 22rem) {
+  .picker { max-height: 100dvh !important; padding-block: 0.4rem 0 }
+  .push { flex-direction: row; gap: 0.4rem; min-height: 3.25rem }
+  .push b { font-size: 1rem }
+}
