@@ -16,11 +16,13 @@ import ./warnings { Warnings }
 // There's seldom any signal among the racks, so after one visit the page opens without a network.
 const config = site.Config { base: "./", offline: site.Offline { files: ["icon.svg"] } }
 
-// A drill is never erased unless she has agreed to it.
+// `erase` is never called unless she has said yes.
 claim before session.erase() { dialog.confirm returned true }
 
-// Nor can a handler go around that, by saving over the drill in some other way.
+// A handler can't go around that by saving for itself, or by calling Undo until nothing is left.
+// What the exceptions themselves save is only tested.
 claim never uses Storage.set except [session.record, session.undo, session.erase, hand.choose]
+claim never uses session.undo except [dock.UndoButton]
 
 with Copier = BrowserCopier {}
 
