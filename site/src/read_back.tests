@@ -27,13 +27,33 @@ fn expect_systems(tab: BrowserTab, taps: [Tap]) {
   }
 }
 
-fn sentences(line: Line) -> List<Text> {
-  times = ["once", "twice"].get(line.times - 1) else "{line.times} times"
-  names = labels(line.lost)
+fn counted(times: Int) -> Text { ["once", "twice"].get(times - 1) else "{times} times" }
+
+fn listed(named: [System]) -> Text {
+  names = labels(named)
   others = if names.size == 1 { "" } else { "{names[..names.size - 1].join(", ")} and " }
+  "{others}{names[names.size - 1]}"
+}
+
+// The report's summary, and then its list of what wasn't restored, if there is one.
+fn totals(taps: [Tap]) -> List<Text> {
+  tally = paper.tally(taps)
+  times = taps.count(tap => tap is :borrowed(_, _))
+  borrowing = if times == 0 { "Nothing was borrowed" } else { "The team borrowed {counted(times)}" }
+  real = "{tally.real.size} would really have come back"
+  var said: List<Text> = ["{tally.running.size} of 12 systems running, and {real}. {borrowing}."]
+  down = System.all.filter(system => not tally.running.has(system))
+  if not down.is_empty() {
+    said.push("Not restored, so still unproven: {listed(down)}.")
+  }
+
+  said
+}
+
+fn sentences(line: Line) -> List<Text> {
   [
-    "{line.system.label}: {line.item.name} borrowed {times}",
-    "Strikes out {others}{names[names.size - 1]}.",
+    "{line.system.label}: {line.item.name} borrowed {counted(line.times)}",
+    "Strikes out {listed(line.lost)}.",
     "Real score with the fixes down to here: {line.forecast} of 12.",
   ]
 }
@@ -43,11 +63,13 @@ fn expect_fixes(tab: BrowserTab, taps: [Tap]) {
   tab.click("Fixes")
   expect tab.texts(css(".fix h3, .loss, .outlook")) == lines.flat_map(sentences)
   expect tab.texts(css(".damage")) == lines.map(line => "{line.lost.size} out")
+  expect tab.texts(css(".summary, .unrestored")) == totals(taps)
+  tab.click("Copy the list")
+  copied = tab.copied() else ""
+  expect totals(taps).all(sentence => copied.contains("\n{sentence}"))
   if lines.is_empty() { return }
 
   remedies = tab.texts(css(".remedy"))
-  tab.click("Copy the list")
-  copied = tab.copied() else ""
   var expected = "Fixes, most damaging first:"
   for place, line in lines {
     said = sentences(line)
