@@ -11,6 +11,7 @@ main {
   min-height: 0;
 }
 
+.readout { position: relative }
 .controls { container-type: inline-size }
 
 .section {

@@ -11,6 +11,7 @@ import ./logbook { Logbook }
 import ./scoreboard { Scoreboard }
 import ./session
 import ./hand
+import ./took_back { TookBack }
 import ./warnings { Warnings }
 
 // There's seldom any signal among the racks, so after one visit the page opens without a network.
@@ -33,6 +34,7 @@ view Page() {
     <div class="readout">
       <Scoreboard drill={session.current}/>
       <Diagram drill={session.current} at_risk={checklist.borrower}/>
+      <TookBack tap={session.taken_back}/>
     </div>
     <div class="controls">
       <tabs.Panel id="sections" class="section">

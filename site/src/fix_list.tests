@@ -44,6 +44,7 @@ test "the list follows undo, back to when there was nothing to copy" {
   expect tab.count(css(".fix, .fix-count")) == 0
   expect tab.has_text(css(".unrestored"), "unproven: Network, Vault,")
   expect tab.is_visible("Copy the list")
+  wait(500ms)
   undo(tab)
   expect tab.has_text(css(".prose"), "Nothing to fix yet.")
   expect not tab.is_visible("Copy the list")

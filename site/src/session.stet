@@ -3,19 +3,67 @@ import storage
 import widgets/dialog
 import ./drill { Drill, Tap }
 
+const undo_pause = 500ms
+const reading_time = 5s
+
 // A phone may kill its browser at any moment, and this area survives that.
-live store = storage.slot("drill", Drill(), area: :unsent, shows_notice: false)
+live store = storage.slot(
+  "drill",
+  Drill(),
+  area: :unsent,
+  shows_notice: false,
+  on.outside_change: @taken_back = none,
+)
 
 pub live current = @store.value
 pub live is_unsaved = @store.has_failed
 pub live is_unreadable = @store.is_unreadable
 
+// What Undo has just taken back, until she's had time to read that or the drill changes again.
+pub var taken_back: Tap? = none
+
 pub fn record(tap: Tap) {
   now = Clock.now()
-  @store.change(it => it = it.after_tap(tap, now))
+  has_counted = @store.change(it => {
+    size_before = it.entries.size
+    it = it.after_tap(tap, now)
+    it.entries.size > size_before
+  })
+
+  if has_counted {
+    pause_undo.stop()
+    @taken_back = none
+  }
 }
 
-pub fn undo(named: Tap) { @store.change(it => it = it.after_undo(named)) }
+pub fn undo(named: Tap) {
+  if pause_undo.running { return }
+  has_undone = @store.change(it => {
+    size_before = it.entries.size
+    it = it.after_undo(named)
+    it.entries.size < size_before
+  })
+
+  if has_undone {
+    pause_undo()
+    announce(named)
+  }
+}
+
+// While this runs, a tap on Undo is taken for a thumb that bounced.
+action pause_undo() {
+  skip if running
+
+  await sleep(undo_pause)
+}
+
+action announce(undone: Tap) {
+  restart if running
+
+  @taken_back = undone
+  await sleep(reading_time)
+  @taken_back = none
+}
 
 // Returns whether she agreed.
 pub fn offer_new_drill() -> Bool {
@@ -31,4 +79,7 @@ pub fn offer_new_drill() -> Bool {
   has_agreed
 }
 
-fn erase() { @store.set(Drill()) }
+fn erase() {
+  @store.set(Drill())
+  @taken_back = none
+}

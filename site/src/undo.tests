@@ -1,6 +1,9 @@
 // Undo's pause, and its word on what it took back.
+import json
 import random
 import test_tabs { BrowserTab, css, open_tab, wait }
+import ./drill { Tap }
+import ./helpers { drill_of }
 import ./thumb { borrow, restore, scores, undo }
 
 with test_tabs
@@ -16,7 +19,73 @@ test "a thumb that bounces on Undo leaves the borrowing before the mistake" {
   undo(tab)
   wait(150ms)
   undo(tab)
-  expect scores(tab) == ["4", "2"]
+  expect (scores(tab), took_back(tab)) == (["4", "2"], ["Took back: Phones restored"])
+  expect tab.texts(css(".undo small")) == ["Vault key borrowed"]
+  wait(450ms)
+  undo(tab)
+  expect (scores(tab), took_back(tab)) == (["4", "4"], ["Took back: Vault key borrowed"])
+  wait(6s)
+  expect took_back(tab) == []
+}
+
+test "a Restored that counts ends the pause, and a repeat doesn't, even if nothing can be saved" {
+  tab = open_tab("/")
+  tab.set_storage_full(each(false, true))
+  restore(tab, ["Power", "Network"])
+  undo(tab)
+  wait(100ms)
+  restore(tab, ["Vault"])
+  expect took_back(tab) == []
+  wait(100ms)
+  undo(tab)
+  expect (scores(tab), took_back(tab)) == (["1", "1"], ["Took back: Vault restored"])
+  restore(tab, ["Power"])
+  undo(tab)
+  expect (scores(tab), took_back(tab)) == (["1", "1"], ["Took back: Vault restored"])
+}
+
+test "the words go when another tab changes the drill" {
+  (first, second) = (open_tab("/"), open_tab("/"))
+  restore(first, ["Power"])
+  undo(first)
+  expect took_back(first) == ["Took back: Power restored"]
+  restore(second, ["Power"])
+  expect took_back(first) == []
+}
+
+test "a tab that has missed a save says that it took a tap back only if it did" {
+  (newest, words) =
+    each((Tap.restored(:vault), List<Text>()), (:restored(:power), ["Took back: Power restored"]))
+  tab = open_tab("/")
+  restore(tab, ["Power"])
+  newer = drill_of([:restored(:network), newest])
+  tab.store(:unsent, "drill", json.encode(newer), is_heard: false)
+  undo(tab)
+  expect took_back(tab) == words
+}
+
+test "the longest words are in sight in each section, and cover or move no button" {
+  set_time_limit(120s)
+  (width, height) = each((320, 568), (390, 760), (568, 280), (840, 390))
+  tab = open_tab("/")
+  tab.resize(width, height)
+  if each(false, true) { tab.click("Buttons under my left thumb") }
+  tab.store(:unsent, "drill", json.encode(drill_of([Tap.borrowed(:web_shop, :document); 4])))
+  for section in ["Systems", "Fixes", "Log"] {
+    tab.click(section)
+    buttons = tab.bounding_boxes(css("button"))
+    undo(tab)
+    wait(1s)
+    words = tab.bounding_box(css(".took-back"))
+    expect words.y >= 0 and words.y + words.height <= F64(height)
+    expect not tab.overflows_horizontally(css(".took-back"))
+    for box in tab.bounding_boxes(css(".controls, .score, .part")) {
+      expect not words.overlaps(box)
+    }
+
+    expect tab.bounding_boxes(css("button")) == buttons
+    wait(5s)
+  }
 }
 
 type Step = undo | restore(Literal) | borrow(Literal) | new_drill
