@@ -40,3 +40,27 @@ test "on a sideways phone, she can read the question before she clears the drill
   wait(500ms)
   expect tab.bounding_box(css("dialog h2")).y >= 0
 }
+
+test "a slow double tap on Clear it all leaves an empty drill" {
+  set_time_limit(120s)
+  (width, height) = each((390, 760), (740, 340))
+  is_left_handed = each(false, true)
+  tab = open_tab("/")
+  tab.resize(width, height)
+  if is_left_handed { tab.click("Buttons under my left thumb") }
+  restore(tab, ["Power"])
+  tab.click("Log")
+  tab.click("New drill")
+  wait(500ms)
+  button = tab.bounding_box("Clear it all")
+  tab.point_at("Clear it all", each(button.width - 10, 10), button.height / 2)
+  for _ in 0..2 {
+    tab.pointer_down()
+    tab.pointer_up()
+    wait(800ms)
+  }
+
+  expect scores(tab) == ["0", "0"]
+  expect tab.is_visible("Service log") and tab.count(css(".event, dialog")) == 0
+  expect tab.is_disabled(css(".undo"))
+}
