@@ -40,3 +40,32 @@ test "each dialog shows all its words and buttons, and Clear it all isn't over N
   expect_all_in_sight(tab, height)
   expect not tab.bounding_box("Clear it all").overlaps(opener)
 }
+
+// Where the button was, nothing must be left that a second tap could change the drill with.
+fn expect_harmless_behind(tab: BrowserTab, label: Str) {
+  wait(500ms)
+  spot = tab.bounding_box(label)
+  tab.click(label)
+  wait(500ms)
+  behind = tab.bounding_boxes(css(".system button, .undo:enabled")).count(box => box.overlaps(spot))
+  expect (label, behind) == (label, 0)
+}
+
+test "however late it comes, a second tap on an answer to a dialog can't change the drill" {
+  set_time_limit(120s)
+  (width, height) = each((320, 568), (390, 760), (568, 280), (740, 340), (840, 390))
+  tab = open_tab("/")
+  tab.resize(width, height)
+  if each(false, true) { tab.click("Buttons under my left thumb") }
+  restore(tab, ["Power"])
+
+  tab.click("Fixes")
+  tab.click("Copy the list")
+  expect_harmless_behind(tab, "Done")
+
+  tab.click("Log")
+  for answer in ["Keep this drill", "Clear it all"] {
+    tab.click("New drill")
+    expect_harmless_behind(tab, answer)
+  }
+}
