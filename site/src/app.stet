@@ -42,7 +42,7 @@ view Page() {
         match @section {
           :systems => {}
           :fixes => <FixList/>
-          :log => <Logbook on.restart={@section = :systems}/>
+          :log => <Logbook/>
         }
       </tabs.Panel>
       <Warnings/>

@@ -2,7 +2,7 @@
 import test_tabs { BrowserTab, css, open_tab, wait }
 import ./copier { Copier }
 import ./helpers { LockedClipboard }
-import ./thumb { cancel_picker, open_picker, restore }
+import ./thumb { borrow, cancel_picker, open_picker, restore }
 
 with test_tabs
 with Copier = LockedClipboard {}
@@ -47,18 +47,19 @@ fn expect_harmless_behind(tab: BrowserTab, label: Str) {
   spot = tab.bounding_box(label)
   tab.click(label)
   wait(500ms)
-  behind = tab.bounding_boxes(css(".system button, .undo:enabled")).count(box => box.overlaps(spot))
+  behind = tab.bounding_boxes(css(".system button, .undo")).count(box => box.overlaps(spot))
   expect (label, behind) == (label, 0)
 }
 
 test "however late it comes, a second tap on an answer to a dialog can't change the drill" {
   set_time_limit(120s)
-  (width, height) = each((320, 568), (390, 760), (568, 280), (740, 340), (840, 390))
+  (width, height) = each((320, 568), (390, 760), (568, 280), (740, 340), (840, 390), (900, 450))
   tab = open_tab("/")
   tab.resize(width, height)
   if each(false, true) { tab.click("Buttons under my left thumb") }
-  restore(tab, ["Power"])
 
+  // Two fixes make the text to copy as tall as it gets.
+  for item in ["Key", "Password"] { borrow(tab, "Power", item) }
   tab.click("Fixes")
   tab.click("Copy the list")
   expect_harmless_behind(tab, "Done")

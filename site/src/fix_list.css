@@ -37,3 +37,8 @@ h3 { flex: 1; margin: 0; font-size: 0.95rem; letter-spacing: 0; line-height: 1.1
 
 textarea { max-height: min(45dvh, 100dvh - 13rem) }
 .done { width: 100% }
+
+/* Done stays clear of the dock, where a second tap would land on Undo. */
+@media (max-height: 28rem) {
+  .by-hand { margin-block: 0.5rem auto; padding: 0.75rem }
+}

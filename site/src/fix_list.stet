@@ -62,7 +62,7 @@ view CopyButton(text: Text) {
     </button>
   </div>
   if @was_refused {
-    <dialog.Dialog aria-label="Copy by hand" on.close={@was_refused = false}>
+    <dialog.Dialog class="by-hand" aria-label="Copy by hand" on.close={@was_refused = false}>
       <label>
         "This browser wouldn't copy the list, so select it here."
         <textarea readonly value={text}></textarea>

@@ -6,21 +6,24 @@ import ./picker { ItemIcon }
 import ./session
 import ./wording
 
-pub view Logbook(on.restart) {
+pub view Logbook() {
   <div class="leaf prose">
     <h2 class="caps">"Service log"</h2>
     if session.current.entries.is_empty() {
+      <p>"Scoring begins under " <b>"Systems"</b> "."</p>
       <p>"Each tap will be listed here with its time. The log stays on this device."</p>
     }
     <ol>
       for place, entry in session.current.entries.reversed() key place { <LogEntry entry={entry}/> }
     </ol>
   </div>
+
+  // A new drill stays here. Among the systems, a second tap on Clear it all would score.
   <div class="leaf-buttons">
     <button
       class="push caps"
       disabled={session.current.entries.is_empty()}
-      on.click={if await session.offer_new_drill() { await on.restart() }}
+      on.click={await session.offer_new_drill()}
     >
       <Icon name={icons.rotate_ccw}/>"New drill"
     </button>

@@ -22,9 +22,11 @@ test "a new drill begins only if she agrees, and leaves nothing to undo" {
   tab.click("New drill")
   tab.click("Keep this drill")
   expect scores(tab) == ["1", "1"]
+  expect not tab.is_visible("Scoring begins under Systems.")
   tab.click("New drill")
   tab.click("Clear it all")
-  expect tab.is_visible("Borrowed for Power")
+  expect tab.is_visible("Scoring begins under Systems.")
+  expect not tab.is_visible("Borrowed for Power")
   tab.reload()
   expect scores(tab) == ["0", "0"] and tab.is_disabled(css(".undo"))
   tab.click("Log")

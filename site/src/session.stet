@@ -65,8 +65,7 @@ action announce(undone: Tap) {
   @taken_back = none
 }
 
-// Returns whether she agreed.
-pub fn offer_new_drill() -> Bool {
+pub fn offer_new_drill() {
   has_agreed = await dialog.confirm(
     "Start a new drill?",
     detail: "This clears the scores, the fixes and the log, and Undo won't bring them back.",
@@ -76,7 +75,6 @@ pub fn offer_new_drill() -> Bool {
   )
 
   if has_agreed { erase() }
-  has_agreed
 }
 
 fn erase() {
