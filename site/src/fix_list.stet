@@ -18,9 +18,7 @@ pub view FixList() {
     } else {
       <p class="summary">{@findings.summary}</p>
       <ol>
-        for place, advice in @findings.advice key place {
-          <FixCard number={place + 1} advice={advice}/>
-        }
+        for advice in @findings.advice { <FixCard advice={advice}/> }
       </ol>
       if @findings.unrestored is some(sentence) { <p class="unrestored">{sentence}</p> }
     }
@@ -30,10 +28,10 @@ pub view FixList() {
   }
 }
 
-view FixCard(number: Int, advice: Advice) {
+view FixCard(advice: Advice) {
   <li class="fix">
     <header>
-      <span class="callout">"{number}"</span>
+      <span class="callout">"{advice.number}"</span>
       <h3 class="caps">{advice.headline()}</h3>
       <b class="damage caps">"{advice.fix.damage()} out"</b>
     </header>

@@ -1,6 +1,6 @@
-import test_tabs { css, open_tab, wait }
+import test_tabs { BrowserTab, css, open_tab, wait }
 import ./helpers { LockedClipboard }
-import ./thumb { borrow, restore, restore_everything, undo }
+import ./thumb { borrow, restore, restore_everything, scores, undo }
 
 with test_tabs
 
@@ -20,11 +20,11 @@ test "the fixes are shown and copied with the most damaging first" {
     "Backups: key borrowed once",
     "Keep spares of its keys, such as the encryption key, in an off-site safe.",
     "Strikes out Backups, Files, Database, Payroll and Web shop.",
-    "Real score with the fixes down to here: 10 of 12.",
+    "Real score after fix 1: 10 of 12.",
     "Phones: installer borrowed twice",
     "Copy its installers, such as the PBX image, to an offline disk kept off site.",
     "Strikes out Phones and Help desk.",
-    "Real score with the fixes down to here: 12 of 12.",
+    "Real score after fixes 1 and 2: 12 of 12.",
   ]
 
   tab.click("Copy the list")
@@ -32,6 +32,63 @@ test "the fixes are shown and copied with the most damaging first" {
   copied = tab.copied() else ""
   expect shown.all(line => copied.contains(line))
   expect copied.contains("1. Backups") and copied.contains("2. Phones")
+}
+
+fn expect_outlooks(tab: BrowserTab, expected: [Text]) {
+  tab.click("Fixes")
+  expect tab.texts(css(".outlook")) == expected
+  tab.click("Copy the list")
+  copied = tab.copied() else ""
+  expect copied.lines().filter(line => line.contains("Real score")).map(line => "{line.trim()}")
+    == expected
+}
+
+test "a fix that adds nothing names the other that its system needs" {
+  tab = open_tab("/")
+  restore_everything(tab)
+  for item in ["Key", "Document"] { borrow(tab, "Backups", item) }
+  expect_outlooks(tab, [
+    "Real score after fix 1: 7 of 12. Backups also needs fix 2.",
+    "Real score after fixes 1 and 2: 12 of 12.",
+  ])
+}
+
+test "it names all of its own system's fixes further down, and none above" {
+  tab = open_tab("/")
+  restore_everything(tab)
+  for item in ["Key", "Password", "Installer"] { borrow(tab, "Backups", item) }
+  borrow(tab, "Logins", "Document")
+  expect_outlooks(tab, [
+    "Real score after fix 1: 4 of 12. Backups also needs fixes 2 and 4.",
+    "Real score after fixes 1 and 2: 4 of 12. Backups also needs fix 4.",
+    "Real score after fixes 1 to 3: 7 of 12.",
+    "Real score after fixes 1 to 4: 12 of 12.",
+  ])
+}
+
+test "with no other fix to name, it names what's still to restore" {
+  tab = open_tab("/")
+  restore(tab, ["Power", "Network", "Phones"])
+  borrow(tab, "Web shop", "Installer")
+  borrow(tab, "Phones", "Password")
+  borrow(tab, "Logins", "Key")
+  expect scores(tab) == ["3", "2"]
+  expect_outlooks(tab, [
+    "Real score after fix 1: 2 of 12. Still to restore: Vault and Logins.",
+    "Real score after fixes 1 and 2: 3 of 12.",
+    "Real score after fixes 1 to 3: 3 of 12. Still to restore: Vault, Backups, Database and Web shop.",
+  ])
+}
+
+test "a system that's down and has four fixes says that it's down at the last of them" {
+  tab = open_tab("/")
+  for item in ["Key", "Password", "Document", "Installer"] { borrow(tab, "Power", item) }
+  expect_outlooks(tab, [
+    "Real score after fix 1: 0 of 12. Power also needs fixes 2, 3 and 4.",
+    "Real score after fixes 1 and 2: 0 of 12. Power also needs fixes 3 and 4.",
+    "Real score after fixes 1 to 3: 0 of 12. Power also needs fix 4.",
+    "Real score after fixes 1 to 4: 0 of 12. Still to restore: Power.",
+  ])
 }
 
 test "the list follows undo, back to when there was nothing to copy" {

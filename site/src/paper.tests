@@ -40,6 +40,11 @@ pub fn tally(taps: [Tap]) -> Tally {
   }
 }
 
+// Whichever of the system and all that it relies on aren't restored.
+pub fn still_to_restore(taps: [Tap], system: System) -> List<System> {
+  System.all.filter(base => lost_with(base).has(system) and not taps.has(:restored(base)))
+}
+
 pub data Line { system: System, item: Item, times: Int, lost: List<System>, forecast: Int }
 
 // It takes the fixes out in order, a pass for each damage and kind, so it needs no sort.

@@ -29,8 +29,7 @@ fn expect_systems(tab: BrowserTab, taps: [Tap]) {
 
 fn counted(times: Int) -> Text { ["once", "twice"].get(times - 1) else "{times} times" }
 
-fn listed(named: [System]) -> Text {
-  names = labels(named)
+fn listed(names: [Text]) -> Text {
   others = if names.size == 1 { "" } else { "{names[..names.size - 1].join(", ")} and " }
   "{others}{names[names.size - 1]}"
 }
@@ -44,24 +43,45 @@ fn totals(taps: [Tap]) -> List<Text> {
   var said: List<Text> = ["{tally.running.size} of 12 systems running, and {real}. {borrowing}."]
   down = System.all.filter(system => not tally.running.has(system))
   if not down.is_empty() {
-    said.push("Not restored, so still unproven: {listed(down)}.")
+    said.push("Not restored, so still unproven: {listed(labels(down))}.")
   }
 
   said
 }
 
-fn sentences(line: Line) -> List<Text> {
+fn outlook(taps: [Tap], lines: [Line], place: Int) -> Text {
+  line = lines[place]
+  made = ["fix 1", "fixes 1 and 2"].get(place) else "fixes 1 to {place + 1}"
+  said = "Real score after {made}: {line.forecast} of 12."
+  above = if place == 0 { paper.tally(taps).real.size } else { lines[place - 1].forecast }
+  if line.forecast > above { return said }
+
+  var numbers = List<Text>()
+  for at, other in lines {
+    if at > place and other.system == line.system { numbers.push("{at + 1}") }
+  }
+
+  match numbers {
+    [] => "{said} Still to restore: {listed(labels(paper.still_to_restore(taps, line.system)))}."
+    [only] => "{said} {line.system.label} also needs fix {only}."
+    else => "{said} {line.system.label} also needs fixes {listed(numbers)}."
+  }
+}
+
+fn sentences(taps: [Tap], lines: [Line], place: Int) -> List<Text> {
+  line = lines[place]
   [
     "{line.system.label}: {line.item.name} borrowed {counted(line.times)}",
-    "Strikes out {listed(line.lost)}.",
-    "Real score with the fixes down to here: {line.forecast} of 12.",
+    "Strikes out {listed(labels(line.lost))}.",
+    outlook(taps, lines, place),
   ]
 }
 
 fn expect_fixes(tab: BrowserTab, taps: [Tap]) {
   lines = paper.fix_lines(taps)
+  cards = List.filled_by(lines.size, place => sentences(taps, lines, place))
   tab.click("Fixes")
-  expect tab.texts(css(".fix h3, .loss, .outlook")) == lines.flat_map(sentences)
+  expect tab.texts(css(".fix h3, .loss, .outlook")) == cards.flat_map(card => card)
   expect tab.texts(css(".damage")) == lines.map(line => "{line.lost.size} out")
   expect tab.texts(css(".summary, .unrestored")) == totals(taps)
   tab.click("Copy the list")
@@ -71,8 +91,7 @@ fn expect_fixes(tab: BrowserTab, taps: [Tap]) {
 
   remedies = tab.texts(css(".remedy"))
   var expected = "Fixes, most damaging first:"
-  for place, line in lines {
-    said = sentences(line)
+  for place, said in cards {
     expected += "\n\n{place + 1}. {said[0]}\n   {remedies[place]}\n   {said[1]}\n   {said[2]}"
   }
 

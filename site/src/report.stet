@@ -6,14 +6,21 @@ import ./drill { Drill }
 import ./fixes { Fix }
 import ./score
 import ./spares { spare_name }
-import ./systems { System, in_words }
+import ./systems { System, in_words, joined_by_and }
+
+// Why a fix adds nothing to the forecast.
+pub type Holdup =
+  | other_fixes(numbers: List<Int>)    // Its system has these fixes further down.
+  | unrestored(systems: List<System>)  // Its system is among these, or relies on them.
 
 pub data Advice {
   key fix: Fix,
+  number: Int,
   borrowings: Int,
   struck_out: List<System>,
   // The real score if this fix and all those above it had been made.
   forecast: Int,
+  holdup: Holdup?,
 }
 
 pub data Report { summary: Text, advice: List<Advice>, unrestored: Text? }
@@ -33,15 +40,29 @@ pub fn Report.new(drill: Drill) -> Report {
   var advice = List<Advice>()
   for place, fix in ranked {
     proof fixes.forecast_is_the_score_after_fixing(drill, place + 1)
+    forecast = fixes.score_with_only(drill, ranked[place + 1..])
+    above = advice.last()?.forecast else score.real(drill)
     advice.push(Advice {
       fix,
+      number: place + 1,
       borrowings: drill.times(:borrowed(fix.system, fix.item)),
       struck_out: fix.system.fallout(),
-      forecast: fixes.score_with_only(drill, ranked[place + 1..]),
+      forecast,
+      holdup: if forecast > above { none } else { holdup_at(drill, ranked, place) },
     })
   }
 
   Report { summary: summary(drill), advice, unrestored: unrestored(drill) }
+}
+
+fn holdup_at(drill: Drill, ranked: [Fix], place: Int) -> Holdup {
+  system = ranked[place].system
+  var numbers = List<Int>()
+  for later in place + 1..ranked.size {
+    if ranked[later].system == system { numbers.push(later + 1) }
+  }
+
+  if numbers.is_empty() { :unrestored(score.awaited(drill, system)) } else { :other_fixes(numbers) }
 }
 
 fn summary(drill: Drill) -> Text {
@@ -88,8 +109,8 @@ fn unrestored(drill: Drill) -> Text? {
 pub fn Report.to_plain_text(self, date: Str) -> Text {
   var paragraphs: List<Text> = ["Restore drill, {date}\n{@summary}"]
   if not @advice.is_empty() { paragraphs.push("Fixes, most damaging first:") }
-  for place, advice in @advice {
-    paragraphs.push("{place + 1}. {advice.lines().join("\n   ")}")
+  for advice in @advice {
+    paragraphs.push("{advice.number}. {advice.lines().join("\n   ")}")
   }
 
   if @unrestored is some(sentence) { paragraphs.push(sentence) }
@@ -99,7 +120,23 @@ pub fn Report.to_plain_text(self, date: Str) -> Text {
 fn Advice.lines(self) -> List<Text> { [@headline(), @remedy(), @loss(), @outlook()] }
 
 pub fn Advice.outlook(self) -> Text {
-  "Real score with the fixes down to here: {@forecast} of {System.all.size}."
+  made = match @number {
+    1 => "fix 1"
+    2 => "fixes 1 and 2"
+    else => "fixes 1 to {@number}"
+  }
+
+  forecast = "Real score after {made}: {@forecast} of {System.all.size}."
+  match @holdup {
+    none => forecast
+    some(:other_fixes(numbers)) => "{forecast} {@fix.system.label} also needs {fix_names(numbers)}."
+    some(:unrestored(awaited)) => "{forecast} Still to restore: {in_words(awaited)}."
+  }
+}
+
+fn fix_names(numbers: [Int]) -> Text {
+  noun = if numbers.size == 1 { "fix" } else { "fixes" }
+  "{noun} {joined_by_and(numbers.map(number => "{number}"))}"
 }
 
 // The harm would be a forecast that promises more than was ever running, or that makes a fix look

@@ -22,12 +22,12 @@ test "a report has each fix in order, and what was never restored" {
     1. Database: password borrowed once
        Seal its passwords, such as the DBA password, in a break-glass envelope held off site.
        Strikes out Database, Payroll and Web shop.
-       Real score with the fixes down to here: 9 of 12.
+       Real score after fix 1: 9 of 12.
 
     2. Email: document borrowed twice
        Print its documents, such as the DNS record list, for the off-site recovery binder.
        Strikes out Email and Help desk.
-       Real score with the fixes down to here: 11 of 12.
+       Real score after fixes 1 and 2: 11 of 12.
 
     Not restored, so still unproven: Payroll.
     """

@@ -56,8 +56,11 @@ pub fn System.fallout(self) -> List<System> { System.all.filter(system => system
 
 // Names the systems as a sentence would, as in "Power, Network and Vault".
 pub fn in_words(systems: [System]) -> Text {
-  last = systems.last() else return ""
-  if systems.size == 1 { return last.label }
-  others = systems[..systems.size - 1].map(system => system.label).join(", ")
-  "{others} and {last.label}"
+  joined_by_and(systems.map(system => "{system.label}"))
+}
+
+pub fn joined_by_and(names: [Text]) -> Text {
+  last = names.last() else return ""
+  if names.size == 1 { return last }
+  "{names[..names.size - 1].join(", ")} and {last}"
 }
