@@ -18,7 +18,8 @@ STRUCK_ROWS = """[...document.querySelectorAll('.system h2')]
     .filter(name => getComputedStyle(name).textDecorationLine == 'line-through')
     .map(name => name.textContent)"""
 FIXES = "[...document.querySelectorAll('.fix h3')].map(fix => fix.textContent)"
-WORKER_STATE = "navigator.serviceWorker.getRegistration().then(found => found?.active?.state)"
+LINE = "document.querySelector('.readiness')?.textContent"
+READY = "Ready to use with no signal."
 
 
 class Host(http.server.ThreadingHTTPServer):
@@ -85,7 +86,7 @@ class AmongTheRacks(unittest.TestCase):
             page.visit(host.url + address)
             page.click("[aria-label='Power restored']")
             page.expect(SCORES, ["1", "1"])
-            page.expect(WORKER_STATE, "activated")
+            page.expect(LINE, READY)
 
         lose_signal(host)
 
@@ -93,6 +94,7 @@ class AmongTheRacks(unittest.TestCase):
         with Chromium(phone) as page:
             page.visit(host.url + address)
             page.expect(SCORES, ["1", "1"])
+            page.expect(LINE, READY)
             page.click("[aria-label='Database restored']")
             page.click("[aria-label='Borrowed for Database']")
             page.let_time_pass(500)

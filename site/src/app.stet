@@ -8,6 +8,7 @@ import ./diagram { Diagram }
 import ./dock { Dock, Section }
 import ./fix_list { FixList }
 import ./logbook { Logbook }
+import ./offline_copy { BrowserOfflineCopy, OfflineCopy }
 import ./scoreboard { Scoreboard }
 import ./session
 import ./hand
@@ -21,11 +22,13 @@ const config = site.Config { base: "./", offline: site.Offline { files: ["icon.s
 claim before session.erase() { dialog.confirm returned true }
 
 // A handler can't go around that by saving for itself, or by calling Undo until nothing is left.
-// What the exceptions themselves save is only tested.
-claim never uses Storage.set except [session.record, session.undo, session.erase, hand.choose]
+// What the exceptions themselves save is only tested. `cached` just reads the offline copy, but
+// the compiler counts any use of the browser's cache as a write.
+claim never uses Storage.set except [session.record, session.undo, session.erase, hand.choose, offline_copy.cached]
 claim never uses session.undo except [dock.UndoButton]
 
 with Copier = BrowserCopier {}
+with OfflineCopy = BrowserOfflineCopy {}
 
 view Page() {
   var section = Section.systems

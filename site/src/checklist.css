@@ -6,6 +6,8 @@
   line-height: 1.3;
 }
 
+.briefing p { margin: 0 0 0.2rem }
+
 .system {
   display: flex;
   align-items: center;

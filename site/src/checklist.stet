@@ -3,6 +3,7 @@ import icons { Icon }
 import ./drill { Drill }
 import ./hand { HandSwitch }
 import ./picker { Picker }
+import ./readiness { Readiness }
 import ./score
 import ./session
 import ./systems { System }
@@ -14,10 +15,13 @@ pub var borrower: System? = none
 pub view Checklist(is_shown: Bool) {
   // It's hidden and not removed, so that she comes back to the place where she left it.
   <div class="leaf" class.mirrored={hand.is_left} hidden={not is_shown}>
-    <p class="briefing">
-      "The office has burned down. Tap " <b>"Restored"</b> " as each system comes up, and "
-      <b>"Borrowed"</b> " whenever someone uses a thing that was inside."
-    </p>
+    <div class="briefing">
+      <p>
+        "The office has burned down. Tap " <b>"Restored"</b> " as each system comes up, and "
+        <b>"Borrowed"</b> " whenever someone uses a thing that was inside."
+      </p>
+      <Readiness/>
+    </div>
     <ol>
       for system in System.all {
         <SystemRow

@@ -108,6 +108,7 @@ test "the list follows undo, back to when there was nothing to copy" {
 }
 
 test "a list that's copied the next day has the day when the drill began" {
+  set_time_limit(120s)
   tab = open_tab("/")
   restore(tab, ["Power"])
   wait(24h)

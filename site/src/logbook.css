@@ -1,3 +1,5 @@
+.prose :global(.readiness) { margin-bottom: 0.4rem }
+
 li {
   display: flex;
   align-items: center;

@@ -3,12 +3,14 @@ import icons { Icon }
 import locale
 import ./drill { Entry }
 import ./picker { ItemIcon }
+import ./readiness { Readiness }
 import ./session
 import ./wording
 
 pub view Logbook() {
   <div class="leaf prose">
     <h2 class="caps">"Service log"</h2>
+    <Readiness/>
     if session.current.entries.is_empty() {
       <p>"Scoring begins under " <b>"Systems"</b> "."</p>
       <p>"Each tap will be listed here with its time. The log stays on this device."</p>
