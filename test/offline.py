@@ -3,15 +3,13 @@
 
 A page test has no service worker, so this drives Chromium itself.
 """
-import http.server
-import os
 import sys
 import tempfile
-import threading
 import unittest
 
 sys.dont_write_bytecode = True
 from support.chromium import Chromium
+from support.host import Host
 
 SCORES = "[...document.querySelectorAll('.score b')].map(score => score.textContent)"
 STRUCK_ROWS = """[...document.querySelectorAll('.system h2')]
@@ -20,48 +18,6 @@ STRUCK_ROWS = """[...document.querySelectorAll('.system h2')]
 FIXES = "[...document.querySelectorAll('.fix h3')].map(fix => fix.textContent)"
 LINE = "document.querySelector('.readiness')?.textContent"
 READY = "Ready to use with no signal."
-
-
-class Host(http.server.ThreadingHTTPServer):
-    """Serves the site in `folder`, until it's stopped or stalled."""
-
-    def __init__(self, folder):
-        super().__init__(("127.0.0.1", 0), Request)
-        self.folder = folder
-        self.url = f"http://127.0.0.1:{self.server_port}{folder}"
-        self.is_stalled = False
-        self.stopped = threading.Event()
-        threading.Thread(target=self.serve_forever, daemon=True).start()
-
-    def stop(self):
-        self.stopped.set()
-        self.shutdown()
-        self.server_close()
-
-    def stall(self):
-        self.is_stalled = True
-
-
-class Request(http.server.SimpleHTTPRequestHandler):
-    def __init__(self, *arguments):
-        super().__init__(*arguments, directory=os.environ["SITE"])
-
-    def do_GET(self):
-        if self.server.is_stalled:
-            self.server.stopped.wait()
-        elif self.path.startswith(self.server.folder):
-            self.path = "/" + self.path.removeprefix(self.server.folder)
-            super().do_GET()
-        else:
-            self.send_error(404)
-
-    def end_headers(self):
-        # Otherwise the browser's ordinary cache could pass these tests by itself.
-        self.send_header("Cache-Control", "no-store")
-        super().end_headers()
-
-    def log_message(self, *_):
-        pass
 
 
 class AmongTheRacks(unittest.TestCase):

@@ -51,6 +51,10 @@ class Chromium:
             finally:
                 self.process.kill()
 
+    def before_each_page(self, script):
+        self.call("Page.enable")
+        self.call("Page.addScriptToEvaluateOnNewDocument", source=script)
+
     def visit(self, url):
         outcome = self.call("Page.navigate", url=url)
         assert "errorText" not in outcome, f"{url} didn't open: {outcome['errorText']}"
