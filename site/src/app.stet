@@ -24,7 +24,14 @@ claim before session.erase() { dialog.confirm returned true }
 // A handler can't go around that by saving for itself, or by calling Undo until nothing is left.
 // What the exceptions themselves save is only tested. `cached` just reads the offline copy, but
 // the compiler counts any use of the browser's cache as a write.
-claim never uses Storage.set except [session.record, session.undo, session.erase, hand.choose, offline_copy.cached]
+claim never uses Storage.set except [
+  session.record,
+  session.undo,
+  session.erase,
+  hand.choose,
+  offline_copy.cached,
+]
+
 claim never uses session.undo except [dock.UndoButton]
 
 with Copier = BrowserCopier {}

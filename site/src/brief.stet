@@ -91,3 +91,9 @@ pub spec fn would_be_back(drill: Drill, made: [Fix], system: System) -> Bool {
 pub spec fn score_after(drill: Drill, made: [Fix]) -> Int {
   System.all.count(system => would_be_back(drill, made, system))
 }
+
+pub spec fn adds_nothing(drill: Drill, ranked: [Fix], place: Int) -> Bool {
+  require 0 <= place < ranked.size
+
+  score_after(drill, ranked[..place + 1]) <= score_after(drill, ranked[..place])
+}

@@ -1,6 +1,7 @@
 // The list of fixes in words. The screen and the clipboard are both filled from one Report.
 import ./brief {
-  depends_on, is_really_back, score_after, times_borrowed, was_restored, would_be_back,
+  adds_nothing, damage_of, depends_on, is_really_back, score_after, times_borrowed, was_restored,
+  would_be_back,
 }
 import ./drill { Drill }
 import ./fixes { Fix }
@@ -36,7 +37,19 @@ pub fn Report.new(drill: Drill) -> Report {
     advice.forecast == score_after(drill, fixes.ranked(drill)[..place + 1])
   }
 
+  claim every place, advice in result.advice { advice.number == place + 1 }
+
+  // A fix gives a reason exactly when it adds nothing.
+  claim every place, advice in result.advice {
+    if adds_nothing(drill, fixes.ranked(drill), place) {
+      advice.holdup == holdup_at(drill, fixes.ranked(drill), place)
+    } else {
+      advice.holdup is none
+    }
+  }
+
   ranked = fixes.ranked(drill)
+  proof no_fixes_leave_the_real_score(drill, ranked[..0])
   var advice = List<Advice>()
   for place, fix in ranked {
     proof fixes.forecast_is_the_score_after_fixing(drill, place + 1)
@@ -56,6 +69,19 @@ pub fn Report.new(drill: Drill) -> Report {
 }
 
 fn holdup_at(drill: Drill, ranked: [Fix], place: Int) -> Holdup {
+  require 0 <= place < ranked.size
+
+  spec own = ranked[place].system
+  spec further_down =
+    range_list(place + 2, ranked.size + 1).filter(number => ranked[number - 1].system == own)
+  claim (result is :other_fixes(_))
+    == any later in place + 1..ranked.size { ranked[later].system == own }
+  claim match result {
+    :other_fixes(named) => named == further_down and not named.is_empty()
+    :unrestored(named) =>
+      named == System.all.filter(base => depends_on(own, base) and not was_restored(drill, base))
+  }
+
   system = ranked[place].system
   var numbers = List<Int>()
   for later in place + 1..ranked.size {
@@ -151,6 +177,66 @@ pub proof fn forecasts_climb_from_the_real_score(drill: Drill, place: Int) {
   spec ranked = fixes.ranked(drill)
   no_fixes_leave_the_real_score(drill, ranked[..place])
   more_fixes_never_hurt(drill, ranked[..place], ranked[..place + 1])
+}
+
+// Another would be a reason that leaves her with nothing to do, as "Still to restore: ." would.
+pub proof fn a_reason_always_names_something(drill: Drill, place: Int) {
+  require 0 <= place < Report(drill).advice.size
+
+  claim match Report(drill).advice[place].holdup {
+    some(:other_fixes(numbers)) => not numbers.is_empty()
+    some(:unrestored(awaited)) => not awaited.is_empty()
+    none => true
+  }
+
+  last_fix_of_a_restored_system_adds(drill, place)
+}
+
+proof fn last_fix_of_a_restored_system_adds(drill: Drill, place: Int) {
+  require 0 <= place < fixes.ranked(drill).size
+
+  spec ranked = fixes.ranked(drill)
+  spec own = ranked[place].system
+  spec is_last = every later in place + 1..ranked.size { ranked[later].system != own }
+  spec is_restored = every base: System {
+    if depends_on(own, base) { was_restored(drill, base) }
+  }
+
+  claim if is_last and is_restored { not adds_nothing(drill, ranked, place) }
+
+  if not is_last or not is_restored { return }
+
+  // What a system relies on does more damage than it does, so those fixes are all above.
+  prove every fix: Fix {
+    if fix.system != own and depends_on(own, fix.system) {
+      damage_of(fix) > damage_of(ranked[place])
+    }
+  }
+
+  prove every later in place + 1..ranked.size { not depends_on(own, ranked[later].system) }
+  prove would_be_back(drill, ranked[..place + 1], own)
+  prove not would_be_back(drill, ranked[..place], own)
+  one_more_back_adds(drill, ranked[..place], ranked[..place + 1], own)
+}
+
+proof fn one_more_back_adds(drill: Drill, fewer: [Fix], more: [Fix], gained: System) {
+  require every fix in fewer { more.has(fix) }
+  require would_be_back(drill, more, gained) and not would_be_back(drill, fewer, gained)
+
+  claim score_after(drill, fewer) < score_after(drill, more)
+
+  prove every system in System.all {
+    if would_be_back(drill, fewer, system) or system == gained {
+      would_be_back(drill, more, system)
+    }
+  }
+
+  count_differs_at(
+    System.all,
+    Int(gained),
+    it => would_be_back(drill, fewer, it) or it == gained,
+    it => would_be_back(drill, fewer, it),
+  )
 }
 
 proof fn no_fixes_leave_the_real_score(drill: Drill, made: [Fix]) {

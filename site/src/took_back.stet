@@ -5,6 +5,8 @@ import ./wording
 pub view TookBack(tap: Tap?) {
   // A screen reader announces only a change to a status that was already there.
   <div role="status">
-    if tap is some(undone) { <p class="took-back">"Took back: {wording.tap_name(undone)}"</p> }
+    if tap is some(undone) {
+      <p class="took-back">"Took back: {wording.tap_name(undone)}"</p>
+    }
   </div>
 }
