@@ -65,7 +65,7 @@ view Part(drill: Drill, system: System, is_at_risk: Bool) {
     <text class="name caps" x="35" y="31">{system.label}</text>
     if standing is :borrowed | :struck {
       // Boxes further along are struck later, so the damage is seen to spread.
-      <path class="strike" d="M3 33L67 3" pathLength="1" style.animation-delay="{corner.x * 2}ms"/>
+      <path class="strike" d="M3 17L67 3" pathLength="1" style.animation-delay="{corner.x * 2}ms"/>
     }
     <g transform="translate(61 9)"><Lamp/></g>
   </g>

@@ -36,3 +36,14 @@ test "while the picker is open, the diagram outlines what would be lost" {
   cancel_picker(tab)
   expect parts(tab, ".at-risk") == []
 }
+
+test "a strike stays clear of its box's name" {
+  tab = open_tab("/")
+  tab.resize(390, 760)
+  for label in ["Power", "Vault"] { borrow(tab, label, "Key") }
+  strikes = tab.bounding_boxes(css(".strike"))
+  expect strikes.size == 12
+  for name in tab.bounding_boxes(css(".part .name")) {
+    expect not strikes.any(strike => strike.overlaps(name))
+  }
+}
