@@ -2,6 +2,7 @@
 // share no helper with the code that they judge, so that one slip can't change both.
 import ./drill { Drill, Entry, Item }
 import ./fixes { Fix }
+import ./office { Office }
 import ./systems { System, needs }
 
 pub spec fn was_restored(drill: Drill, system: System) -> Bool {
@@ -96,4 +97,11 @@ pub spec fn adds_nothing(drill: Drill, ranked: [Fix], place: Int) -> Bool {
   require 0 <= place < ranked.size
 
   score_after(drill, ranked[..place + 1]) <= score_after(drill, ranked[..place])
+}
+
+pub spec fn relies_on(plan: Office, system: office.System, base: office.System) -> Bool {
+  decreases plan.systems.find(system) else 0
+
+  place = plan.systems.find(system) else return false
+  system == base or any need in plan.listings[place].needs { relies_on(plan, need, base) }
 }
