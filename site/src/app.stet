@@ -44,7 +44,7 @@ view Page() {
     <div class="readout">
       <Scoreboard drill={session.current}/>
       <Diagram drill={session.current} at_risk={checklist.borrower}/>
-      <TookBack tap={session.taken_back}/>
+      <TookBack tap_name={session.taken_back}/>
     </div>
     <div class="controls">
       <tabs.Panel id="sections" class="section">

@@ -1,6 +1,6 @@
 import json
 import test_tabs { css, open_tab, role }
-import ./helpers { drill_of }
+import ./helpers { borrowed, drill_of, restored }
 import ./thumb { restore, scores, undo }
 
 with test_tabs
@@ -52,7 +52,7 @@ test "Undo in a tab that slept through a borrowing doesn't take back that borrow
   tab = open_tab("/")
   restore(tab, ["Power"])
   tab.hide()
-  newer = drill_of([:restored(:power), :borrowed(:power, :key)])
+  newer = drill_of([restored("Power"), borrowed("Power", :key)])
   tab.store(:unsent, "drill", json.encode(newer), is_heard: false)
   tab.show()
   expect tab.texts(css(".undo small")) == ["Power restored"]

@@ -2,8 +2,7 @@
 // share no helper with the code that they judge, so that one slip can't change both.
 import ./drill { Drill, Entry, Item }
 import ./fixes { Fix }
-import ./office { Office }
-import ./systems { System, needs }
+import ./office { Office, System }
 
 pub spec fn was_restored(drill: Drill, system: System) -> Bool {
   any entry in drill.entries { entry.tap == :restored(system) }
@@ -16,31 +15,32 @@ pub spec fn was_borrowed_for(drill: Drill, system: System) -> Bool {
 }
 
 // Whether `system` is `base`, or a chain of wires leads to it from there.
-pub spec fn depends_on(system: System, base: System) -> Bool {
-  decreases Int(system)
+pub spec fn depends_on(office: Office, system: System, base: System) -> Bool {
+  decreases office.systems.find(system) else 0
 
-  system == base or any need in needs(system) { depends_on(need, base) }
+  place = office.systems.find(system) else return false
+  system == base or any need in office.listings[place].needs { depends_on(office, need, base) }
 }
 
 // "One borrowed key strikes out everything that depends on that system."
 pub spec fn is_struck_out(drill: Drill, system: System) -> Bool {
-  any culprit: System {
-    was_borrowed_for(drill, culprit) and depends_on(system, culprit)
+  any culprit in drill.office.systems {
+    was_borrowed_for(drill, culprit) and depends_on(drill.office, system, culprit)
   }
 }
 
 // "A system counts toward the real score only when it and everything it relies on were restored
 // without borrowing."
 pub spec fn is_really_back(drill: Drill, system: System) -> Bool {
-  every base: System {
-    if depends_on(system, base) {
+  every base in drill.office.systems {
+    if depends_on(drill.office, system, base) {
       was_restored(drill, base) and not was_borrowed_for(drill, base)
     }
   }
 }
 
-pub spec fn damage_of(fix: Fix) -> Int {
-  System.all.count(system => depends_on(system, fix.system))
+pub spec fn damage_of(office: Office, fix: Fix) -> Int {
+  office.systems.count(system => depends_on(office, system, fix.system))
 }
 
 // Written out here, so that reordering the picker's buttons can't quietly reorder the fixes.
@@ -64,7 +64,8 @@ pub spec fn was_borrowed_first(entries: [Entry], one: Fix, other: Fix) -> Bool {
 
 // "The most damaging first." The brief leaves ties open, and README.md settles them.
 pub spec fn outranks(drill: Drill, one: Fix, other: Fix) -> Bool {
-  if damage_of(one) != damage_of(other) { return damage_of(one) > damage_of(other) }
+  (damage, other_damage) = (damage_of(drill.office, one), damage_of(drill.office, other))
+  if damage != other_damage { return damage > other_damage }
   if one.item != other.item {
     return ease_of_replacing(one.item) < ease_of_replacing(other.item)
   }
@@ -79,8 +80,8 @@ pub spec fn times_borrowed(drill: Drill, fix: Fix) -> Int {
 // Whether the system would really be back if the fixes in `made` had spared the team those
 // borrowings, and all else had gone the same way.
 pub spec fn would_be_back(drill: Drill, made: [Fix], system: System) -> Bool {
-  every base: System {
-    if depends_on(system, base) {
+  every base in drill.office.systems {
+    if depends_on(drill.office, system, base) {
       was_restored(drill, base) and every item: Item {
         times_borrowed(drill, Fix { system: base, item }) == 0
           or made.has(Fix { system: base, item })
@@ -90,18 +91,11 @@ pub spec fn would_be_back(drill: Drill, made: [Fix], system: System) -> Bool {
 }
 
 pub spec fn score_after(drill: Drill, made: [Fix]) -> Int {
-  System.all.count(system => would_be_back(drill, made, system))
+  drill.office.systems.count(system => would_be_back(drill, made, system))
 }
 
 pub spec fn adds_nothing(drill: Drill, ranked: [Fix], place: Int) -> Bool {
   require 0 <= place < ranked.size
 
   score_after(drill, ranked[..place + 1]) <= score_after(drill, ranked[..place])
-}
-
-pub spec fn relies_on(plan: Office, system: office.System, base: office.System) -> Bool {
-  decreases plan.systems.find(system) else 0
-
-  place = plan.systems.find(system) else return false
-  system == base or any need in plan.listings[place].needs { relies_on(plan, need, base) }
 }

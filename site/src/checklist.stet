@@ -2,11 +2,11 @@
 import icons { Icon }
 import ./drill { Drill }
 import ./hand { HandSwitch }
+import ./office { System }
 import ./picker { Picker }
 import ./readiness { Readiness }
 import ./score
 import ./session
-import ./systems { System }
 import ./wording
 
 // The system that she's being asked about, while the picker is open.
@@ -23,7 +23,7 @@ pub view Checklist(is_shown: Bool) {
       <Readiness/>
     </div>
     <ol>
-      for system in System.all {
+      for system in session.office.systems {
         <SystemRow
           drill={session.current}
           system={system}
@@ -38,17 +38,18 @@ pub view Checklist(is_shown: Bool) {
 }
 
 view SystemRow(drill: Drill, system: System, on.restore, on.borrow) {
+  live label = "{drill.office.label(system)}"
   live is_restored = drill.is_restored(system)
 
   <li class="system is-{score.standing(drill, system).name}">
-    <span class="callout" aria-hidden="true">"{system.number()}"</span>
+    <span class="callout" aria-hidden="true">"{drill.office.number(system)}"</span>
     <div class="about">
-      <h2 class="caps">{system.label}</h2>
+      <h2 class="caps">{@label}</h2>
       <p class="verdict">{wording.verdict(drill, system)}</p>
     </div>
     <button
       class="push caps borrowed"
-      aria-label="Borrowed for {system.label}"
+      aria-label="Borrowed for {@label}"
       aria-haspopup="dialog"
       on.click={on.borrow()}
     >
@@ -58,7 +59,7 @@ view SystemRow(drill: Drill, system: System, on.restore, on.borrow) {
     <button
       class="push caps restored"
       class.latched={@is_restored}
-      aria-label="{system.label} restored"
+      aria-label="{@label} restored"
       aria-pressed={@is_restored}
       on.click={on.restore()}
     >

@@ -1,7 +1,8 @@
 // The wiring diagram. Current flows out of each system that would really be back.
 import ./drill { Drill }
+import ./office { System }
+import ./sample { Sample, namesake }
 import ./score
-import ./systems { System }
 import ./wiring { Wire, box_height, box_width }
 import ./wording
 
@@ -14,19 +15,19 @@ pub view Diagram(drill: Drill, at_risk: System?) {
       role="img"
       aria-label="Wiring diagram. The list of systems says the same in words."
     >
-      for source in System.all {
+      for source in drill.office.systems {
         <g class="harness is-{score.standing(drill, source).name}">
-          for wire in wiring.wires_from(source) {
+          for wire in wiring.wires_from(drill.office, source) {
             <polyline class="clearance" points={wire.outline()}/>
           }
-          for wire in wiring.wires_from(source) { <Lead wire={wire}/> }
+          for wire in wiring.wires_from(drill.office, source) { <Lead wire={wire}/> }
         </g>
       }
-      for system in System.all {
+      for system in drill.office.systems {
         <Part
           drill={drill}
           system={system}
-          is_at_risk={at_risk is some(base) and system.rests_on(base)}
+          is_at_risk={at_risk is some(base) and drill.office.fallout(base).has(system)}
         />
       }
     </svg>
@@ -50,7 +51,7 @@ view Lead(wire: Wire) {
 
 view Part(drill: Drill, system: System, is_at_risk: Bool) {
   standing = score.standing(drill, system)
-  corner = wiring.corner(system)
+  corner = wiring.corner(drill.office, system)
 
   <g
     class="part is-{standing.name}"
@@ -58,11 +59,11 @@ view Part(drill: Drill, system: System, is_at_risk: Bool) {
     class.at-risk={is_at_risk}
     transform="translate({corner.x} {corner.y})"
   >
-    <title>"{system.label}: {wording.verdict(drill, system)}"</title>
+    <title>"{drill.office.label(system)}: {wording.verdict(drill, system)}"</title>
     <rect width={box_width} height={box_height} rx="2"/>
-    <text class="part-number" x="5" y="12">"{system.number()}"</text>
-    <path class="symbol" d={symbol(system)} transform="translate(35 11)"/>
-    <text class="name caps" x="35" y="31">{system.label}</text>
+    <text class="part-number" x="5" y="12">"{drill.office.number(system)}"</text>
+    <path class="symbol" d={symbol(namesake(system))} transform="translate(35 11)"/>
+    <text class="name caps" x="35" y="31">{drill.office.label(system)}</text>
     if standing is :borrowed | :struck {
       // Boxes further along are struck later, so the damage is seen to spread.
       <path class="strike" d="M3 17L67 3" pathLength="1" style.animation-delay="{corner.x * 2}ms"/>
@@ -89,18 +90,19 @@ view Legend() {
   </figcaption>
 }
 
-// Each system's schematic symbol, as an SVG path round the origin.
-table symbol(system: System) -> Literal {
-  :power     => "M-11 0h6m0 -6v12m3.5 -9v6m3.5 -9v12m3.5 -9v6m0 -3h6"
-  :network   => "M-2.5 -6h5v4h-5zM0 -2v8M-7 6v-4h14v4"
-  :vault     => "M-2 0a3.5 3.5 0 1 0 0 .1zh11v4m-3.5 -4v3"
-  :phones    => "M-8 -1v-2q8 -5 16 0v2h-4v-2h-8v2zM-3 0h6l3 6h-12z"
-  :logins    => "M3 -3a3 3 0 1 0 0 .1zM-6 6c0 -6 12 -6 12 0z"
-  :backups   => "M-2 0a4 4 0 1 0 0 .1zM10 0a4 4 0 1 0 0 .1zM-6 4h12"
-  :email     => "M-8 -5h16v11h-16zl8 6l8 -6"
-  :files     => "M-8 -6h6l2 2h8v10h-16z"
-  :database  => "M-6 -4a6 2 0 0 1 12 0a6 2 0 0 1 -12 0v8a6 2 0 0 0 12 0v-8M-6 0a6 2 0 0 0 12 0"
-  :help_desk => "M-9 6h18M-7 3a7 7 0 0 1 14 0zM0 -4v-2m-2 0h4"
-  :payroll   => "M-9 -5h18v10h-18zM2.5 0a2.5 2.5 0 1 0 0 .1z"
-  :web_shop  => "M-9 -6h3l2 8h10l2 -6h-13.5M-3 5h2m4 0h2"
+// Each system's schematic symbol, as an SVG path round the origin. Her own systems get a plain one.
+table symbol(system: Sample?) -> Literal {
+  some(:power)     => "M-11 0h6m0 -6v12m3.5 -9v6m3.5 -9v12m3.5 -9v6m0 -3h6"
+  some(:network)   => "M-2.5 -6h5v4h-5zM0 -2v8M-7 6v-4h14v4"
+  some(:vault)     => "M-2 0a3.5 3.5 0 1 0 0 .1zh11v4m-3.5 -4v3"
+  some(:phones)    => "M-8 -1v-2q8 -5 16 0v2h-4v-2h-8v2zM-3 0h6l3 6h-12z"
+  some(:logins)    => "M3 -3a3 3 0 1 0 0 .1zM-6 6c0 -6 12 -6 12 0z"
+  some(:backups)   => "M-2 0a4 4 0 1 0 0 .1zM10 0a4 4 0 1 0 0 .1zM-6 4h12"
+  some(:email)     => "M-8 -5h16v11h-16zl8 6l8 -6"
+  some(:files)     => "M-8 -6h6l2 2h8v10h-16z"
+  some(:database)  => "M-6 -4a6 2 0 0 1 12 0a6 2 0 0 1 -12 0v8a6 2 0 0 0 12 0v-8M-6 0a6 2 0 0 0 12 0"
+  some(:help_desk) => "M-9 6h18M-7 3a7 7 0 0 1 14 0zM0 -4v-2m-2 0h4"
+  some(:payroll)   => "M-9 -5h18v10h-18zM2.5 0a2.5 2.5 0 1 0 0 .1z"
+  some(:web_shop)  => "M-9 -6h3l2 8h10l2 -6h-13.5M-3 5h2m4 0h2"
+  none             => "M-10 0h5m0 -4h10v8h-10zm10 4h5"
 }

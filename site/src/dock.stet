@@ -45,7 +45,7 @@ view UndoButton() {
     <Icon name={icons.undo_2}/>
     <span>
       <b class="caps">"Undo "</b>
-      <small>{@last.map(tap => wording.tap_name(tap)) else "No taps yet"}</small>
+      <small>{@last.map(tap => wording.tap_name(session.office, tap)) else "No taps yet"}</small>
     </span>
   </button>
 }

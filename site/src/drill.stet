@@ -1,8 +1,9 @@
-// A drill is the list of taps that were made in it. Everything else is worked out from that list,
-// so nothing can be left behind when a tap is taken back.
+// A drill is an office, and the list of taps that were made in it. Everything else is worked out
+// from those, so nothing can be left behind when a tap is taken back.
 import json { Json }
 import ./brief { was_borrowed_for, was_restored }
-import ./systems { System }
+import ./drill_v1 { DrillV1 }
+import ./office { Office, System }
 
 // What can be borrowed, from the hardest to replace to the easiest.
 pub table Item | label: Str {
@@ -15,16 +16,32 @@ pub table Item | label: Str {
 pub type Tap = restored(System) | borrowed(System, Item)
 pub data Entry { tap: Tap, at: Moment }
 
-pub type Drill { pub readonly entries: List<Entry> }
+pub fn Tap.system(self) -> System {
+  match self {
+    :restored(system) | :borrowed(system, _) => system
+  }
+}
+
+pub type Drill { pub readonly office: Office, pub readonly entries: List<Entry> }
+  // Every tap is for a system in the office.
+  // allow(slow-guard): an office has at most 20 systems.
+  claim every entry in @entries { @office.systems.has(entry.tap.system()) }
   // No system is ever recorded as restored twice.
-  claim every system in System.all { @entries.count(entry => entry.tap == :restored(system)) <= 1 }
+  // allow(slow-guard): an office has at most 20 systems.
+  claim every system in @office.systems {
+    @entries.count(entry => entry.tap == :restored(system)) <= 1
+  }
 
-pub Drill is Json
+pub Drill is Json {
+  is_saved = true
+  version = 2
+  fn upgrade(take old: DrillV1) -> Drill { old.replayed() }
+}
 
-pub fn Drill.new() -> Drill {
-  claim result.entries.is_empty()
+pub fn Drill.new(take office: Office) -> Drill {
+  claim result.office == office and result.entries.is_empty()
 
-  Drill { entries: [] }
+  Drill { office, entries: [] }
 }
 
 pub fn Drill.times(self, tap: Tap) -> Int { @entries.count(entry => entry.tap == tap) }
@@ -45,24 +62,34 @@ pub fn Drill.has_borrowed(self, system: System) -> Bool {
 pub fn Drill.last_tap(self) -> Tap? { @entries.last()?.tap }
 
 // Restoring a system that's running already leaves no entry, so Undo is never spent on a tap that
-// did nothing.
+// did nothing. Nor does a tap for a system that another tab has just taken out of the office.
 pub fn Drill.after_tap(self, tap: Tap, at: Moment) -> Drill {
   spec is_repeat = tap is :restored(_) and @entries.any(entry => entry.tap == tap)
-  claim if is_repeat { result == self } else { result.entries == @entries + [Entry { tap, at }] }
-  claim every system: System {
+  spec is_listed = @office.systems.has(tap.system())
+  claim result.office == @office
+  claim if is_repeat or not is_listed {
+    result == self
+  } else {
+    result.entries == @entries + [Entry { tap, at }]
+  }
+
+  claim every system in @office.systems {
     result.is_restored(system) == (@is_restored(system) or tap == :restored(system))
   }
 
   claim every other: Tap { result.times(other) >= @times(other) }
 
+  if not @office.has(tap.system()) { return self }
   if tap is :restored(system) and @is_restored(system) { return self }
-  Drill { entries: copy @entries + [Entry { tap, at }] }
+  Drill { ..self, entries: copy @entries + [Entry { tap, at }] }
 }
 
 // `named` is the tap that she saw on the button. It may not be the last, if another tab has saved.
 pub fn Drill.after_undo(self, named: Tap) -> Drill {
+  claim result.office == @office
+
   if @last_tap() != named { return self }
-  Drill { entries: @entries[..@entries.size - 1] }
+  Drill { ..self, entries: @entries[..@entries.size - 1] }
 }
 
 pub proof fn restoring_twice_is_restoring_once(

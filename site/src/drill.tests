@@ -1,31 +1,36 @@
-import ./helpers { drill_of }
+import ./helpers { Pick, borrowed, drill_of, restored, taps_of }
 
 test "a second tap on restored leaves no trace" {
-  drill = drill_of([:restored(:power), :restored(:vault), :restored(:power)])
-  expect drill.entries.map(entry => entry.tap) == [:restored(:power), :restored(:vault)]
+  drill = drill_of([restored("Power"), restored("Vault"), restored("Power")])
+  expect drill.entries.map(entry => entry.tap) == [restored("Power"), restored("Vault")]
 }
 
 test "undo takes back one tap at a time, and stops at the start" {
-  drill = drill_of([:restored(:power), :borrowed(:vault, :key)])
-  expect drill.last_tap() == Tap.borrowed(:vault, :key)
-  earlier = drill.after_undo(:borrowed(:vault, :key))
-  expect earlier == drill_of([:restored(:power)])
-  expect earlier.after_undo(:restored(:power)).after_undo(:restored(:power)) == Drill()
+  drill = drill_of([restored("Power"), borrowed("Vault", :key)])
+  expect drill.last_tap() == borrowed("Vault", :key)
+  earlier = drill.after_undo(borrowed("Vault", :key))
+  expect earlier == drill_of([restored("Power")])
+  expect earlier.after_undo(restored("Power")).after_undo(restored("Power")) == drill_of([])
 }
 
 test "every borrowing is counted, and none of them restores the system" {
-  drill = drill_of([:borrowed(:vault, :key), :borrowed(:vault, :key), :borrowed(:email, :key)])
-  expect drill.times(:borrowed(:vault, :key)) == 2
-  expect drill.has_borrowed(:vault) and not drill.has_borrowed(:power)
-  expect not drill.is_restored(:vault)
+  drill = drill_of([borrowed("Vault", :key), borrowed("Vault", :key), borrowed("Email", :key)])
+  expect drill.times(borrowed("Vault", :key)) == 2
+  expect drill.has_borrowed(System("Vault")) and not drill.has_borrowed(System("Power"))
+  expect not drill.is_restored(System("Vault"))
 }
 
-test "a drill reads back as it was saved" (taps: List<Tap>) {
-  drill = drill_of(taps)
+test "a drill reads back as it was saved" (picks: List<Pick>) {
+  drill = drill_of(taps_of(picks))
   expect json.try_decode<Drill>(json.encode(drill)) == drill
 }
 
-test "saved text that restores a system twice is refused" {
-  saved = json.encode(drill_of([:restored(:power), :restored(:vault)]))
-  expect json.try_decode<Drill>(saved.replace("vault", "power")) is none
+test "saved text that restores a system twice, or one that isn't listed, is refused" {
+  saved = json.encode(drill_of([restored("Power"), restored("Vault")]))
+  for other in ["power", "tape"] {
+    damaged = saved.replace(`"restored":{"name_key":"vault`, `"restored":{"name_key":"` + other)
+    expect json.try_decode<Drill>(damaged) is none
+  }
 }
+
+expect drill_of([restored("Tape"), borrowed("Tape", :key)]).entries.is_empty()

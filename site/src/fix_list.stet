@@ -24,7 +24,7 @@ pub view FixList() {
     }
   </div>
   if session.current.entries.first() is some(first) {
-    <CopyButton text={@findings.to_plain_text(locale.moment_date(first.at))}/>
+    <CopyButton text={@findings.to_plain_text(session.office, locale.moment_date(first.at))}/>
   }
 }
 
@@ -32,12 +32,12 @@ view FixCard(advice: Advice) {
   <li class="fix">
     <header>
       <span class="callout">"{advice.number}"</span>
-      <h3 class="caps">{advice.headline()}</h3>
-      <b class="damage caps">"{advice.fix.damage()} out"</b>
+      <h3 class="caps">{advice.headline(session.office)}</h3>
+      <b class="damage caps">"{advice.fix.damage(session.office)} out"</b>
     </header>
     <p class="remedy"><ItemIcon item={advice.fix.item}/>{advice.remedy()}</p>
-    <p class="loss">{advice.loss()}</p>
-    <p class="outlook">{advice.outlook()}</p>
+    <p class="loss">{advice.loss(session.office)}</p>
+    <p class="outlook">{advice.outlook(session.office)}</p>
   </li>
 }
 

@@ -1,34 +1,35 @@
 // Turns a drill's borrowings into a list of fixes, with the most damaging first.
 import ./brief {
-  damage_of, depends_on, outranks, score_after, times_borrowed, was_borrowed_first, was_restored,
-  would_be_back,
+  damage_of, outranks, score_after, times_borrowed, was_borrowed_first, would_be_back,
 }
 import ./drill { Drill, Item, Tap }
-import ./score
-import ./systems { System }
+import ./office { Office, System }
 
 // There's one for each kind of thing that a system borrowed, however many times it did.
 pub data Fix { system: System, item: Item }
 
 // How many systems the borrowing strikes out. Those that weren't restored are counted too, since
 // they'd be just as lost in a real disaster.
-pub fn Fix.damage(self) -> Int {
-  claim result == damage_of(self)
+pub fn Fix.damage(self, office: Office) -> Int {
+  claim result == damage_of(office, self)
 
-  @system.fallout().size
+  office.fallout(@system).size
 }
 
 // Of two that do the same damage, the thing that's harder to replace comes first, and after that
 // the one that was borrowed first.
 pub fn ranked(drill: Drill) -> List<Fix> {
   claim is_permutation(result, needed(drill))
-  claim every i in 1..result.size { result[i - 1].damage() >= result[i].damage() }
+  claim every i in 1..result.size {
+    result[i - 1].damage(drill.office) >= result[i].damage(drill.office)
+  }
+
   claim every later in 0..result.size {
     every earlier in 0..later { outranks(drill, result[earlier], result[later]) }
   }
 
   var fixes = needed(drill)
-  fixes.sort_by(fix => (-fix.damage(), Int(fix.item)))
+  fixes.sort_by(fix => (-fix.damage(drill.office), Int(fix.item)))
   fixes
 }
 
@@ -61,11 +62,13 @@ fn needed(drill: Drill) -> List<Fix> {
 
 // What the real score would have been if every fix had been made but the `remaining` ones.
 pub fn score_with_only(drill: Drill, remaining: [Fix]) -> Int {
-  System.all.count(system => survives(drill, remaining, system))
+  drill.office.systems.count(system => survives(drill, remaining, system))
 }
 
 fn survives(drill: Drill, remaining: [Fix], system: System) -> Bool {
-  score.awaited(drill, system).is_empty() and not remaining.any(fix => system.rests_on(fix.system))
+  drill.office.foundations(system).all(base => {
+    drill.is_restored(base) and not remaining.any(fix => fix.system == base)
+  })
 }
 
 // The code leaves the lower fixes undone, where the report speaks of making the upper ones.
@@ -81,7 +84,7 @@ pub proof fn forecast_is_the_score_after_fixing(drill: Drill, done: Int) {
     remaining.has(fix) == (times_borrowed(drill, fix) > 0 and not made.has(fix))
   }
 
-  prove every system in System.all {
+  prove every system in drill.office.systems {
     survives(drill, remaining, system) == would_be_back(drill, made, system)
   } by {
     survivors_would_be_back(drill, made, remaining, system)
@@ -94,8 +97,4 @@ proof fn survivors_would_be_back(drill: Drill, made: [Fix], remaining: [Fix], sy
   }
 
   claim survives(drill, remaining, system) == would_be_back(drill, made, system)
-
-  prove score.awaited(drill, system).is_empty() == every base: System {
-    if depends_on(system, base) { was_restored(drill, base) }
-  }
 }

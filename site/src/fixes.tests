@@ -1,38 +1,41 @@
-import ./helpers { drill_of, restore_all }
+import ./helpers { Pick, Place, borrowed, drill_of, restore_all, restore_all_but, taps_of }
+import ./sample { sample_office }
+import ./score
 
 fn ranking(taps: [Tap]) -> List<Text> {
-  ranked(drill_of(taps)).map(fix => "{fix.system.name} {fix.item.name} {fix.damage()}")
+  ranked(drill_of(taps))
+    .map(fix => "{fix.system.name_key} {fix.item.name} {fix.damage(sample_office())}")
 }
 
 expect ranking(restore_all()) == []
 
 test "an installer that stops ten systems outranks a key that stops one, however often" {
   taps: List<Tap> = [
-    :borrowed(:payroll, :key), :borrowed(:payroll, :key), :borrowed(:network, :installer),
+    borrowed("Payroll", :key), borrowed("Payroll", :key), borrowed("Network", :installer),
   ]
   expect ranking(taps) == ["network installer 10", "payroll key 1"]
 }
 
 test "a tie goes to what's harder to replace, and then to what was borrowed first" {
   taps: List<Tap> = [
-    :borrowed(:logins, :document), :borrowed(:backups, :key), :borrowed(:logins, :key),
+    borrowed("Logins", :document), borrowed("Backups", :key), borrowed("Logins", :key),
   ]
   expect ranking(taps) == ["backups key 5", "logins key 5", "logins document 5"]
 }
 
 test "tied fixes keep the order of their first borrowings, and not that of the systems" {
   taps: List<Tap> = [
-    :borrowed(:payroll, :key), :borrowed(:web_shop, :key), :borrowed(:help_desk, :key),
-    :borrowed(:help_desk, :key), :borrowed(:payroll, :key),
+    borrowed("Payroll", :key), borrowed("Web shop", :key), borrowed("Help desk", :key),
+    borrowed("Help desk", :key), borrowed("Payroll", :key),
   ]
-  expect ranking(taps) == ["payroll key 1", "web_shop key 1", "help_desk key 1"]
+  expect ranking(taps) == ["payroll key 1", "web shop key 1", "help desk key 1"]
 }
 
 test "a forecast is the score of the same drill without those borrowings" (
-  skipped: System?,
-  extra: List<Tap>,
+  skipped: Place?,
+  extra: List<Pick>,
 ) {
-  taps = restore_all().filter(tap => tap is :restored(system) and skipped != system) + extra
+  taps = restore_all_but(if skipped is some(place) { [place] } else { [] }) + taps_of(extra)
   fixes = ranked(drill_of(taps))
   for done in 0..=fixes.size {
     avoided = fixes[..done].map(fix => Tap.borrowed(fix.system, fix.item))

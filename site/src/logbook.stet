@@ -38,7 +38,7 @@ view LogEntry(entry: Entry) {
       :restored(_) => <Icon name={icons.check}/>
       :borrowed(_, item) => <ItemIcon item={item}/>
     }
-    <span class="event">{wording.tap_name(entry.tap)}</span>
+    <span class="event">{wording.tap_name(session.office, entry.tap)}</span>
     <time>{locale.moment_time(entry.at)}</time>
   </li>
 }

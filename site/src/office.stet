@@ -1,7 +1,7 @@
 // An office's systems, and how they rely on each other.
 import json { Json }
 import unicode
-import ./brief { relies_on }
+import ./brief { depends_on }
 
 pub const most_systems = 20
 
@@ -75,13 +75,15 @@ pub fn Office.label(self, system: System) -> Str { @listings[@place(system)].lab
 
 pub fn Office.needs(self, system: System) -> [System] { @listings[@place(system)].needs }
 
+pub fn Office.labels(self, named: [System]) -> List<Text> { named.map(it => "{@label(it)}") }
+
 // The systems that are lost if this one is, including itself.
 pub fn Office.fallout(self, base: System) -> List<System> {
-  claim result == @systems.filter(system => relies_on(self, system, base))
+  claim result == @systems.filter(system => depends_on(self, system, base))
 
   var lost = List<System>()
   for place, listing in @listings {
-    invariant lost == @systems[..place].filter(system => relies_on(self, system, base))
+    invariant lost == @systems[..place].filter(system => depends_on(self, system, base))
 
     proof one_wire_at_a_time(self, place, base)
     if listing.system == base or listing.needs.any(need => lost.has(need)) {
@@ -95,27 +97,27 @@ pub fn Office.fallout(self, base: System) -> List<System> {
 // This system and all that it relies on. It takes one pass, since a well-wired office has too many
 // chains of wires to follow each.
 pub fn Office.foundations(self, system: System) -> List<System> {
-  claim result == @systems.filter(base => relies_on(self, system, base))
+  claim result == @systems.filter(base => depends_on(self, system, base))
 
   var found: List<System> = [system]
   for place, listing in reverse @listings {
     // What's found leads only to foundations, and each that's missing is behind one that's to come.
     invariant every near in found {
       every base in @systems {
-        if relies_on(self, near, base) { relies_on(self, system, base) }
+        if depends_on(self, near, base) { depends_on(self, system, base) }
       }
     }
 
     invariant every base in @systems {
-      if relies_on(self, system, base) {
+      if depends_on(self, system, base) {
         found.has(base)
-          or any near in @systems[..place] { found.has(near) and relies_on(self, near, base) }
+          or any near in @systems[..place] { found.has(near) and depends_on(self, near, base) }
       }
     }
 
     prove every base in @systems {
-      relies_on(self, listing.system, base)
-        == (listing.system == base or any need in listing.needs { relies_on(self, need, base) })
+      depends_on(self, listing.system, base)
+        == (listing.system == base or any need in listing.needs { depends_on(self, need, base) })
     } by {
       one_wire_at_a_time(self, place, base)
     }
@@ -130,8 +132,8 @@ proof fn one_wire_at_a_time(office: Office, place: Int, base: System) {
   require 0 <= place < office.listings.size
 
   spec listing = office.listings[place]
-  claim relies_on(office, listing.system, base)
-    == (listing.system == base or any need in listing.needs { relies_on(office, need, base) })
+  claim depends_on(office, listing.system, base)
+    == (listing.system == base or any need in listing.needs { depends_on(office, need, base) })
 
   prove office.systems.find(listing.system) == place
 }

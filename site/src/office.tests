@@ -1,17 +1,13 @@
 fn line(label: Str, needs: [Str]) -> Listing { Listing(label, needs.map(need => System(need))) }
 
-fn labels(office: Office, named: [System]) -> List<Text> {
-  named.map(system => "{office.label(system)}")
-}
-
 expect System("Système") == System("SYSTE\u{300}ME")
 expect System("Système") != System("Systeme")
 
 test "each turn takes the first line that's ready, though it may have been passed over before" {
   lines = [line("Mail", ["dns", "SAN"]), line("SAN", []), line("DNS", []), line("Phones", [])]
   office = Office.arranged(lines) else panic("it has no loop")
-  expect labels(office, office.systems) == ["SAN", "DNS", "Mail", "Phones"]
-  expect labels(office, office.needs(System("mail"))) == ["SAN", "DNS"]
+  expect office.labels(office.systems) == ["SAN", "DNS", "Mail", "Phones"]
+  expect office.labels(office.needs(System("mail"))) == ["SAN", "DNS"]
   expect office.number(System("mail")) == 3
 }
 
@@ -25,8 +21,8 @@ test "an office with every wire that it could have is quick to follow" {
   lines = List.filled_by(20, place => Listing(names[place], names[..place].map(it => System(it))))
   office = Office.arranged(lines) else panic("it has no loop")
   for place, system in office.systems {
-    expect labels(office, office.foundations(system)) == names[..=place]
-    expect labels(office, office.fallout(system)) == names[place..]
+    expect office.labels(office.foundations(system)) == names[..=place]
+    expect office.labels(office.fallout(system)) == names[place..]
   }
 }
 

@@ -1,7 +1,7 @@
 // An office as she types it, with a line such as "Hosts: SAN, Core switch" for each system.
 import unicode
 import ./office { Listing, Office, System, most_systems }
-import ./systems { joined_by_and }
+import ./wording { joined_by_and }
 
 const longest_name = 20
 

@@ -1,12 +1,13 @@
 // The scorecard as she would keep it on paper, to compare the page with. It calls none of the
-// page's rules, and has its own copy of the wiring, which every claim takes on trust from `needs`.
+// page's rules, and has its own copy of the wiring, which every claim takes on trust.
 import ./drill { Item, Tap }
-import ./systems { System }
+import ./office { System }
+import ./sample { Sample }
 
-table lost_with(system: System) -> List<System> {
-  :power     => System.all.filter(other => other != :vault)
-  :network   => System.all.filter(other => other is not :power | :vault)
-  :vault     => System.all.filter(other => other is not :power | :network | :phones)
+table lost_in_sample(system: Sample) -> List<Sample> {
+  :power     => Sample.all.filter(other => other != :vault)
+  :network   => Sample.all.filter(other => other is not :power | :vault)
+  :vault     => Sample.all.filter(other => other is not :power | :network | :phones)
   :phones    => [:phones, :help_desk]
   :logins    => [:logins, :email, :files, :help_desk, :payroll]
   :backups   => [:backups, :files, :database, :payroll, :web_shop]
@@ -18,6 +19,27 @@ table lost_with(system: System) -> List<System> {
   :web_shop  => [:web_shop]
 }
 
+// An office's systems in their order, each with its name and all that would be lost with it.
+pub data Plan {
+  systems: List<System>,
+  labels: Map<System, Text>,
+  losses: Map<System, List<System>>,
+}
+
+pub fn sample_plan() -> Plan {
+  Plan {
+    systems: Sample.all.map(it => it.system()),
+    labels: Map.of(Sample.all, it => (it.system(), "{it.label}")),
+    losses: Map.of(Sample.all, it => (it.system(), lost_in_sample(it).map(lost => lost.system()))),
+  }
+}
+
+pub fn Plan.label(self, system: System) -> Text { @labels.get(system) else panic("it's listed") }
+
+fn Plan.lost_with(self, system: System) -> List<System> {
+  @losses.get(system) else panic("it's listed")
+}
+
 pub data Tally {
   running: List<System>,
   borrowed: List<System>,
@@ -26,13 +48,13 @@ pub data Tally {
   real: List<System>,
 }
 
-pub fn tally(taps: [Tap]) -> Tally {
-  running = System.all.filter(system => taps.has(:restored(system)))
-  borrowed = System.all.filter(system => Item.all.any(item => taps.has(:borrowed(system, item))))
-  lost = borrowed.flat_map(lost_with)
-  held_up = System.all.filter(system => not running.has(system)).flat_map(lost_with)
+pub fn Plan.tally(self, taps: [Tap]) -> Tally {
+  running = @systems.filter(system => taps.has(:restored(system)))
+  borrowed = @systems.filter(system => Item.all.any(item => taps.has(:borrowed(system, item))))
+  lost = borrowed.flat_map(it => @lost_with(it))
+  held_up = @systems.filter(system => not running.has(system)).flat_map(it => @lost_with(it))
   Tally {
-    struck_out: System.all.filter(system => lost.has(system)),
+    struck_out: @systems.filter(system => lost.has(system)),
     waiting: running.filter(system => not lost.has(system) and held_up.has(system)),
     real: running.filter(system => not lost.has(system) and not held_up.has(system)),
     running,
@@ -41,24 +63,24 @@ pub fn tally(taps: [Tap]) -> Tally {
 }
 
 // Whichever of the system and all that it relies on aren't restored.
-pub fn still_to_restore(taps: [Tap], system: System) -> List<System> {
-  System.all.filter(base => lost_with(base).has(system) and not taps.has(:restored(base)))
+pub fn Plan.still_to_restore(self, taps: [Tap], system: System) -> List<System> {
+  @systems.filter(base => @lost_with(base).has(system) and not taps.has(:restored(base)))
 }
 
 pub data Line { system: System, item: Item, times: Int, lost: List<System>, forecast: Int }
 
 // It takes the fixes out in order, a pass for each damage and kind, so it needs no sort.
-pub fn fix_lines(taps: [Tap]) -> List<Line> {
+pub fn Plan.fix_lines(self, taps: [Tap]) -> List<Line> {
   var lines = List<Line>(), unfixed: List<Tap> = copy taps
-  for damage in reverse 1..=12 {
+  for damage in reverse 1..=@systems.size {
     for kind in [Item.key, :password, :document, :installer] {
       for tap in taps {
         :borrowed(system, item) = tap else continue
-        if item != kind or lost_with(system).size != damage or not unfixed.has(tap) { continue }
+        if item != kind or @lost_with(system).size != damage or not unfixed.has(tap) { continue }
         unfixed.retain(other => other != tap)
         times = taps.count(other => other == tap)
-        forecast = tally(unfixed).real.size
-        lines.push(Line { system, item, times, lost: lost_with(system), forecast })
+        forecast = @tally(unfixed).real.size
+        lines.push(Line { system, item, times, lost: @lost_with(system), forecast })
       }
     }
   }

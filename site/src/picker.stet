@@ -3,9 +3,9 @@ import icons { Icon }
 import widgets/dialog
 import ./drill { Item }
 import ./hand
+import ./office { System }
 import ./session
 import ./spares { spare_name }
-import ./systems { System }
 import ./wording
 
 // The sheet opens and closes right under the thumb. It pauses at both ends, so that the second half
@@ -40,8 +40,8 @@ pub view Picker(system: System, on.close) {
     aria-labelledby="question"
     on.close={answer(none)}
   >
-    <h2 id="question" class="caps">"What was borrowed for {system.label}?"</h2>
-    <p class="stakes">{wording.stakes(system)}</p>
+    <h2 id="question" class="caps">"What was borrowed for {session.office.label(system)}?"</h2>
+    <p class="stakes">{wording.stakes(session.office, system)}</p>
     <div class="choices">
       for item in Item.all {
         <button
@@ -52,7 +52,7 @@ pub view Picker(system: System, on.close) {
         >
           <ItemIcon item={item}/>
           <b class="caps">{item.label}</b>
-          <small>"e.g. {spare_name(system, item)}"</small>
+          if spare_name(system, item) is some(example) { <small>"e.g. {example}"</small> }
         </button>
       }
     </div>

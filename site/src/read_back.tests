@@ -2,17 +2,18 @@
 import json
 import test_tabs { BrowserTab, css, open_tab }
 import ./drill { Item, Tap }
-import ./helpers { drill_of }
-import ./paper { Line }
-import ./systems { System }
+import ./helpers { Pick, Place, borrowed, drill_of, restore_all_but, restored, taps_of }
+import ./office { System }
+import ./paper { Line, Plan }
+import ./sample { Sample }
 import ./thumb { borrow, restore, scores, undo }
 
 with test_tabs
 
-fn labels(named: [System]) -> List<Text> { named.map(system => "{system.label}") }
+fn labels(plan: Plan, named: [System]) -> List<Text> { named.map(system => plan.label(system)) }
 
-fn expect_systems(tab: BrowserTab, taps: [Tap]) {
-  tally = paper.tally(taps)
+fn expect_systems(tab: BrowserTab, plan: Plan, taps: [Tap]) {
+  tally = plan.tally(taps)
   tab.click("Systems")
   expect scores(tab) == ["{tally.running.size}", "{tally.real.size}"]
   for (row, part, expected) in [
@@ -22,8 +23,8 @@ fn expect_systems(tab: BrowserTab, taps: [Tap]) {
     (".is-borrowed", ".is-borrowed", tally.borrowed),
     (":is(.is-borrowed, .is-struck)", ":has(.strike)", tally.struck_out),
   ] {
-    expect tab.texts(css(".system{row} h2")) == labels(expected)
-    expect tab.texts(css(".part{part} .name")) == labels(expected)
+    expect tab.texts(css(".system{row} h2")) == labels(plan, expected)
+    expect tab.texts(css(".part{part} .name")) == labels(plan, expected)
   }
 }
 
@@ -35,25 +36,27 @@ fn listed(names: [Text]) -> Text {
 }
 
 // The report's summary, and then its list of what wasn't restored, if there is one.
-fn totals(taps: [Tap]) -> List<Text> {
-  tally = paper.tally(taps)
+fn totals(plan: Plan, taps: [Tap]) -> List<Text> {
+  tally = plan.tally(taps)
   times = taps.count(tap => tap is :borrowed(_, _))
   borrowing = if times == 0 { "Nothing was borrowed" } else { "The team borrowed {counted(times)}" }
   real = "{tally.real.size} would really have come back"
-  var said: List<Text> = ["{tally.running.size} of 12 systems running, and {real}. {borrowing}."]
-  down = System.all.filter(system => not tally.running.has(system))
+  var said: List<Text> = [
+    "{tally.running.size} of {plan.systems.size} systems running, and {real}. {borrowing}.",
+  ]
+  down = plan.systems.filter(system => not tally.running.has(system))
   if not down.is_empty() {
-    said.push("Not restored, so still unproven: {listed(labels(down))}.")
+    said.push("Not restored, so still unproven: {listed(labels(plan, down))}.")
   }
 
   said
 }
 
-fn outlook(taps: [Tap], lines: [Line], place: Int) -> Text {
+fn outlook(plan: Plan, taps: [Tap], lines: [Line], place: Int) -> Text {
   line = lines[place]
   made = ["fix 1", "fixes 1 and 2"].get(place) else "fixes 1 to {place + 1}"
-  said = "Real score after {made}: {line.forecast} of 12."
-  above = if place == 0 { paper.tally(taps).real.size } else { lines[place - 1].forecast }
+  said = "Real score after {made}: {line.forecast} of {plan.systems.size}."
+  above = if place == 0 { plan.tally(taps).real.size } else { lines[place - 1].forecast }
   if line.forecast > above { return said }
 
   var numbers = List<Text>()
@@ -62,31 +65,32 @@ fn outlook(taps: [Tap], lines: [Line], place: Int) -> Text {
   }
 
   match numbers {
-    [] => "{said} Still to restore: {listed(labels(paper.still_to_restore(taps, line.system)))}."
-    [only] => "{said} {line.system.label} also needs fix {only}."
-    else => "{said} {line.system.label} also needs fixes {listed(numbers)}."
+    [] =>
+      "{said} Still to restore: {listed(labels(plan, plan.still_to_restore(taps, line.system)))}."
+    [only] => "{said} {plan.label(line.system)} also needs fix {only}."
+    else => "{said} {plan.label(line.system)} also needs fixes {listed(numbers)}."
   }
 }
 
-fn sentences(taps: [Tap], lines: [Line], place: Int) -> List<Text> {
+fn sentences(plan: Plan, taps: [Tap], lines: [Line], place: Int) -> List<Text> {
   line = lines[place]
   [
-    "{line.system.label}: {line.item.name} borrowed {counted(line.times)}",
-    "Strikes out {listed(labels(line.lost))}.",
-    outlook(taps, lines, place),
+    "{plan.label(line.system)}: {line.item.name} borrowed {counted(line.times)}",
+    "Strikes out {listed(labels(plan, line.lost))}.",
+    outlook(plan, taps, lines, place),
   ]
 }
 
-fn expect_fixes(tab: BrowserTab, taps: [Tap]) {
-  lines = paper.fix_lines(taps)
-  cards = List.filled_by(lines.size, place => sentences(taps, lines, place))
+fn expect_fixes(tab: BrowserTab, plan: Plan, taps: [Tap]) {
+  lines = plan.fix_lines(taps)
+  cards = List.filled_by(lines.size, place => sentences(plan, taps, lines, place))
   tab.click("Fixes")
   expect tab.texts(css(".fix h3, .loss, .outlook")) == cards.flat_map(card => card)
   expect tab.texts(css(".damage")) == lines.map(line => "{line.lost.size} out")
-  expect tab.texts(css(".summary, .unrestored")) == totals(taps)
+  expect tab.texts(css(".summary, .unrestored")) == totals(plan, taps)
   tab.click("Copy the list")
   copied = tab.copied() else ""
-  expect totals(taps).all(sentence => copied.contains("\n{sentence}"))
+  expect totals(plan, taps).all(sentence => copied.contains("\n{sentence}"))
   if lines.is_empty() { return }
 
   remedies = tab.texts(css(".remedy"))
@@ -99,42 +103,43 @@ fn expect_fixes(tab: BrowserTab, taps: [Tap]) {
 }
 
 // A drill in which most systems are up is the likeliest to tell the standings apart.
-type Few = List<System> where it.size <= 3
+type Few = List<Place> where it.size <= 3
 
 test "any drill is shown as it is on paper, before an undo and after it" (
   down: Few,
-  extra: List<Tap>,
+  extra: List<Pick>,
 ) {
   set_time_limit(120s)
-  restored = System.all.filter(system => not down.has(system)).map(system => Tap.restored(system))
-  saved = drill_of(restored + extra)
+  plan = paper.sample_plan()
+  saved = drill_of(restore_all_but(down) + taps_of(extra))
   taps = saved.entries.map(entry => entry.tap)
   tab = open_tab("/")
   tab.store(:unsent, "drill", json.encode(saved))
   tab.reload()
-  expect_systems(tab, taps)
-  expect_fixes(tab, taps)
+  expect_systems(tab, plan, taps)
+  expect_fixes(tab, plan, taps)
   undo(tab)
-  expect_fixes(tab, taps[..taps.size - 1])
-  expect_systems(tab, taps[..taps.size - 1])
+  expect_fixes(tab, plan, taps[..taps.size - 1])
+  expect_systems(tab, plan, taps[..taps.size - 1])
 }
 
 test "every button makes its own tap, up to a list of all 48 fixes" {
   set_time_limit(120s)
   tab = open_tab("/")
+  plan = paper.sample_plan()
   var taps = List<Tap>()
-  for system in System.all.reversed() {
+  for system in Sample.all.reversed() {
     restore(tab, [system.label])
-    taps.push(:restored(system))
-    expect_systems(tab, taps)
+    taps.push(restored(system.label))
+    expect_systems(tab, plan, taps)
     for item in Item.all.reversed() {
       borrow(tab, system.label, item.label)
-      taps.push(:borrowed(system, item))
+      taps.push(borrowed(system.label, item))
     }
 
-    expect_systems(tab, taps)
+    expect_systems(tab, plan, taps)
   }
 
-  expect_fixes(tab, taps)
+  expect_fixes(tab, plan, taps)
   expect tab.texts(css(".fix-count")) == ["48"]
 }

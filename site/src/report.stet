@@ -5,9 +5,10 @@ import ./brief {
 }
 import ./drill { Drill }
 import ./fixes { Fix }
+import ./office { Office, System }
 import ./score
 import ./spares { spare_name }
-import ./systems { System, in_words, joined_by_and }
+import ./wording { in_words, joined_by_and }
 
 // Why a fix adds nothing to the forecast.
 pub type Holdup =
@@ -30,7 +31,8 @@ pub fn Report.new(drill: Drill) -> Report {
   claim result.advice.map(advice => advice.fix) == fixes.ranked(drill)
   claim every advice in result.advice { advice.borrowings == times_borrowed(drill, advice.fix) }
   claim every advice in result.advice {
-    advice.struck_out == System.all.filter(system => depends_on(system, advice.fix.system))
+    advice.struck_out
+      == drill.office.systems.filter(system => depends_on(drill.office, system, advice.fix.system))
   }
 
   claim every place, advice in result.advice {
@@ -59,7 +61,7 @@ pub fn Report.new(drill: Drill) -> Report {
       fix,
       number: place + 1,
       borrowings: drill.times(:borrowed(fix.system, fix.item)),
-      struck_out: fix.system.fallout(),
+      struck_out: drill.office.fallout(fix.system),
       forecast,
       holdup: if forecast > above { none } else { holdup_at(drill, ranked, place) },
     })
@@ -78,8 +80,9 @@ fn holdup_at(drill: Drill, ranked: [Fix], place: Int) -> Holdup {
     == any later in place + 1..ranked.size { ranked[later].system == own }
   claim match result {
     :other_fixes(named) => named == further_down and not named.is_empty()
-    :unrestored(named) =>
-      named == System.all.filter(base => depends_on(own, base) and not was_restored(drill, base))
+    :unrestored(named) => named == drill.office.systems.filter(
+      base => depends_on(drill.office, own, base) and not was_restored(drill, base)
+    )
   }
 
   system = ranked[place].system
@@ -97,15 +100,15 @@ fn summary(drill: Drill) -> Text {
     times => "The team borrowed {how_often(times)}."
   }
 
-  running = "{score.running(drill)} of {System.all.size} systems running"
+  running = "{score.running(drill)} of {drill.office.systems.size} systems running"
   "{running}, and {score.real(drill)} would really have come back. {borrowing}"
 }
 
-pub fn Advice.headline(self) -> Text {
-  "{@fix.system.label}: {@fix.item.name} borrowed {how_often(@borrowings)}"
+pub fn Advice.headline(self, office: Office) -> Text {
+  "{office.label(@fix.system)}: {@fix.item.name} borrowed {how_often(@borrowings)}"
 }
 
-pub fn Advice.loss(self) -> Text { "Strikes out {in_words(@struck_out)}." }
+pub fn Advice.loss(self, office: Office) -> Text { "Strikes out {in_words(office, @struck_out)}." }
 
 fn how_often(times: Int) -> Text {
   match times {
@@ -115,9 +118,10 @@ fn how_often(times: Int) -> Text {
   }
 }
 
-// She records only the kind of thing, so the particular one is given as an example.
+// She records only the kind of thing, so the particular one is given as an example, if any.
 pub fn Advice.remedy(self) -> Text {
-  things = "its {@fix.item.name}s, such as the {spare_name(@fix.system, @fix.item)},"
+  example = spare_name(@fix.system, @fix.item).map(name => ", such as the {name},") else ""
+  things = "its {@fix.item.name}s{example}"
   match @fix.item {
     :key => "Keep spares of {things} in an off-site safe."
     :password => "Seal {things} in a break-glass envelope held off site."
@@ -127,36 +131,43 @@ pub fn Advice.remedy(self) -> Text {
 }
 
 fn unrestored(drill: Drill) -> Text? {
-  down = System.all.filter(system => not drill.is_restored(system))
-  if down.is_empty() { none } else { "Not restored, so still unproven: {in_words(down)}." }
+  down = drill.office.systems.filter(system => not drill.is_restored(system))
+  if down.is_empty() {
+    none
+  } else {
+    "Not restored, so still unproven: {in_words(drill.office, down)}."
+  }
 }
 
 // Plain text, which reads as well in a ticket as in an email or a chat.
-pub fn Report.to_plain_text(self, date: Str) -> Text {
+pub fn Report.to_plain_text(self, office: Office, date: Str) -> Text {
   var paragraphs: List<Text> = ["Restore drill, {date}\n{@summary}"]
   if not @advice.is_empty() { paragraphs.push("Fixes, most damaging first:") }
   for advice in @advice {
-    paragraphs.push("{advice.number}. {advice.lines().join("\n   ")}")
+    paragraphs.push("{advice.number}. {advice.lines(office).join("\n   ")}")
   }
 
   if @unrestored is some(sentence) { paragraphs.push(sentence) }
   paragraphs.join("\n\n")
 }
 
-fn Advice.lines(self) -> List<Text> { [@headline(), @remedy(), @loss(), @outlook()] }
+fn Advice.lines(self, office: Office) -> List<Text> {
+  [@headline(office), @remedy(), @loss(office), @outlook(office)]
+}
 
-pub fn Advice.outlook(self) -> Text {
+pub fn Advice.outlook(self, office: Office) -> Text {
   made = match @number {
     1 => "fix 1"
     2 => "fixes 1 and 2"
     else => "fixes 1 to {@number}"
   }
 
-  forecast = "Real score after {made}: {@forecast} of {System.all.size}."
+  forecast = "Real score after {made}: {@forecast} of {office.systems.size}."
   match @holdup {
     none => forecast
-    some(:other_fixes(numbers)) => "{forecast} {@fix.system.label} also needs {fix_names(numbers)}."
-    some(:unrestored(awaited)) => "{forecast} Still to restore: {in_words(awaited)}."
+    some(:other_fixes(numbers)) =>
+      "{forecast} {office.label(@fix.system)} also needs {fix_names(numbers)}."
+    some(:unrestored(awaited)) => "{forecast} Still to restore: {in_words(office, awaited)}."
   }
 }
 
@@ -198,8 +209,8 @@ proof fn last_fix_of_a_restored_system_adds(drill: Drill, place: Int) {
   spec ranked = fixes.ranked(drill)
   spec own = ranked[place].system
   spec is_last = every later in place + 1..ranked.size { ranked[later].system != own }
-  spec is_restored = every base: System {
-    if depends_on(own, base) { was_restored(drill, base) }
+  spec is_restored = every base in drill.office.systems {
+    if depends_on(drill.office, own, base) { was_restored(drill, base) }
   }
 
   claim if is_last and is_restored { not adds_nothing(drill, ranked, place) }
@@ -208,32 +219,36 @@ proof fn last_fix_of_a_restored_system_adds(drill: Drill, place: Int) {
 
   // What a system relies on does more damage than it does, so those fixes are all above.
   prove every fix: Fix {
-    if fix.system != own and depends_on(own, fix.system) {
-      damage_of(fix) > damage_of(ranked[place])
+    if fix.system != own and depends_on(drill.office, own, fix.system) {
+      damage_of(drill.office, fix) > damage_of(drill.office, ranked[place])
     }
   }
 
-  prove every later in place + 1..ranked.size { not depends_on(own, ranked[later].system) }
+  prove every later in place + 1..ranked.size {
+    not depends_on(drill.office, own, ranked[later].system)
+  }
+
   prove would_be_back(drill, ranked[..place + 1], own)
   prove not would_be_back(drill, ranked[..place], own)
   one_more_back_adds(drill, ranked[..place], ranked[..place + 1], own)
 }
 
 proof fn one_more_back_adds(drill: Drill, fewer: [Fix], more: [Fix], gained: System) {
+  require drill.office.has(gained)
   require every fix in fewer { more.has(fix) }
   require would_be_back(drill, more, gained) and not would_be_back(drill, fewer, gained)
 
   claim score_after(drill, fewer) < score_after(drill, more)
 
-  prove every system in System.all {
+  prove every system in drill.office.systems {
     if would_be_back(drill, fewer, system) or system == gained {
       would_be_back(drill, more, system)
     }
   }
 
   count_differs_at(
-    System.all,
-    Int(gained),
+    drill.office.systems,
+    drill.office.number(gained) - 1,
     it => would_be_back(drill, fewer, it) or it == gained,
     it => would_be_back(drill, fewer, it),
   )
@@ -243,7 +258,7 @@ proof fn no_fixes_leave_the_real_score(drill: Drill, made: [Fix]) {
   claim if made.is_empty() { score_after(drill, made) == score.real(drill) }
 
   prove if made.is_empty() {
-    every system in System.all {
+    every system in drill.office.systems {
       would_be_back(drill, made, system) == is_really_back(drill, system)
     }
   }
@@ -254,11 +269,11 @@ proof fn more_fixes_never_hurt(drill: Drill, fewer: [Fix], more: [Fix]) {
 
   claim score_after(drill, fewer) <= score_after(drill, more) <= score.running(drill)
 
-  prove every system in System.all {
+  prove every system in drill.office.systems {
     if would_be_back(drill, fewer, system) { would_be_back(drill, more, system) }
   }
 
-  prove every system in System.all {
+  prove every system in drill.office.systems {
     if would_be_back(drill, more, system) { was_restored(drill, system) }
   }
 }

@@ -1,7 +1,7 @@
 // The two scores, and where each system stands in them.
 import ./brief { depends_on, is_really_back, is_struck_out, was_borrowed_for, was_restored }
 import ./drill { Drill, Item, Tap }
-import ./systems { System, needs }
+import ./office { System }
 
 pub type Standing =
   | down      // It isn't restored yet, and nothing has been borrowed that would count against it.
@@ -17,27 +17,30 @@ fn is_clean(drill: Drill, system: System) -> Bool {
 pub fn is_real(drill: Drill, system: System) -> Bool {
   claim result == is_really_back(drill, system)
 
-  System.all.all(other => not system.rests_on(other) or is_clean(drill, other))
+  drill.office.foundations(system).all(other => is_clean(drill, other))
 }
 
 // The systems whose borrowing strikes this one out, which may include itself.
 pub fn culprits(drill: Drill, system: System) -> List<System> {
-  claim result
-    == System.all.filter(other => depends_on(system, other) and was_borrowed_for(drill, other))
+  claim result == drill.office.systems.filter(
+    other => depends_on(drill.office, system, other) and was_borrowed_for(drill, other)
+  )
 
-  System.all.filter(other => system.rests_on(other) and drill.has_borrowed(other))
+  drill.office.foundations(system).filter(other => drill.has_borrowed(other))
 }
 
 // The systems that have to be restored before this one can count, which may include itself.
 pub fn awaited(drill: Drill, system: System) -> List<System> {
-  claim result
-    == System.all.filter(other => depends_on(system, other) and not was_restored(drill, other))
+  claim result == drill.office.systems.filter(
+    other => depends_on(drill.office, system, other) and not was_restored(drill, other)
+  )
 
-  System.all.filter(other => system.rests_on(other) and not drill.is_restored(other))
+  drill.office.foundations(system).filter(other => not drill.is_restored(other))
 }
 
 // The rows and the diagram are drawn from this. They strike out a system that's borrowed or struck.
 pub fn standing(drill: Drill, system: System) -> Standing {
+  require drill.office.has(system)
   claim (result == :real) == is_real(drill, system)
   claim (result is :borrowed | :struck) == is_struck_out(drill, system)
   claim (result == :borrowed) == was_borrowed_for(drill, system)
@@ -50,29 +53,31 @@ pub fn standing(drill: Drill, system: System) -> Standing {
 }
 
 pub fn running(drill: Drill) -> Int {
-  claim result == System.all.count(system => was_restored(drill, system))
+  claim result == drill.office.systems.count(system => was_restored(drill, system))
 
-  System.all.count(system => drill.is_restored(system))
+  drill.office.systems.count(system => drill.is_restored(system))
 }
 
 pub fn real(drill: Drill) -> Int {
-  claim result == System.all.count(system => is_really_back(drill, system))
+  claim result == drill.office.systems.count(system => is_really_back(drill, system))
   claim result <= running(drill)
 
-  System.all.count(system => is_real(drill, system))
+  drill.office.systems.count(system => is_real(drill, system))
 }
 
 // This is the brief's rule, said one wire at a time and straight from the taps, so that it shares
 // no helper with `is_real`. The wiring has no loops, so just one answer fits it.
 pub proof fn counts_only_on_clean_foundations(drill: Drill, system: System) {
+  require drill.office.has(system)
+
   spec is_honest = was_restored(drill, system) and not was_borrowed_for(drill, system)
-  spec needs_are_real = every need in needs(system) { is_real(drill, need) }
+  spec needs_are_real = every need in drill.office.needs(system) { is_real(drill, need) }
   claim is_real(drill, system) == (is_honest and needs_are_real)
 }
 
 // The real score at the top is the number of rows that say "Really back".
 pub proof fn the_score_agrees_with_the_rows(drill: Drill) {
-  claim real(drill) == System.all.count(system => standing(drill, system) == :real)
+  claim real(drill) == drill.office.systems.count(system => standing(drill, system) == :real)
 }
 
 // A borrowing strikes out all that rests on its system, and nothing else.
@@ -83,9 +88,12 @@ pub proof fn borrowing_strikes_out(
   at: Moment,
   other: System,
 ) {
+  require before.office.has(system) and before.office.has(other)
+
   spec after = before.after_tap(:borrowed(system, item), at)
-  claim is_real(after, other) == (is_real(before, other) and not other.rests_on(system))
-  claim if depends_on(other, system) {
+  claim is_real(after, other)
+    == (is_real(before, other) and not depends_on(before.office, other, system))
+  claim if depends_on(before.office, other, system) {
     standing(after, other) is :borrowed | :struck
   } else {
     standing(after, other) == standing(before, other)
@@ -94,6 +102,7 @@ pub proof fn borrowing_strikes_out(
 
 // One harm would be a team that's shown as having cheated when it was only slow.
 pub proof fn an_honest_team_has_no_strikes(drill: Drill, system: System) {
+  require drill.office.has(system)
   require every entry in drill.entries { entry.tap is :restored(_) }
 
   claim standing(drill, system) is :down | :waiting | :real
@@ -101,11 +110,11 @@ pub proof fn an_honest_team_has_no_strikes(drill: Drill, system: System) {
 
 // Another would be a perfect drill that isn't given full marks, or full marks for one that wasn't.
 pub proof fn full_marks_mean_a_perfect_drill(drill: Drill) {
-  spec is_perfect = every system: System {
+  spec is_perfect = every system in drill.office.systems {
     was_restored(drill, system) and not was_borrowed_for(drill, system)
   }
 
-  claim (real(drill) == System.all.size) == is_perfect
+  claim (real(drill) == drill.office.systems.size) == is_perfect
 }
 
 // A third would be a team that looks better for having cheated.
@@ -114,7 +123,10 @@ pub proof fn borrowing_never_helps(before: Drill, system: System, item: Item, at
   claim running(after) == running(before)
   claim real(after) <= real(before)
 
-  prove every other in System.all { not is_real(after, other) or is_real(before, other) } by {
+  if not before.office.has(system) { return }
+  prove every other in before.office.systems {
+    not is_real(after, other) or is_real(before, other)
+  } by {
     borrowing_strikes_out(before, system, item, at, other)
   }
 }
@@ -127,7 +139,7 @@ pub proof fn no_tap_clears_a_borrowing(
   tap: Tap,
   at: Moment,
 ) {
-  require before.has_borrowed(culprit) and system.rests_on(culprit)
+  require before.has_borrowed(culprit) and depends_on(before.office, system, culprit)
 
   spec after = before.after_tap(tap, at)
   claim not is_real(after, system)
@@ -138,13 +150,15 @@ pub proof fn no_tap_clears_a_borrowing(
 }
 
 pub proof fn restoring_counts_once(before: Drill, system: System, at: Moment) {
+  require before.office.has(system)
+
   spec gain = if before.is_restored(system) { 0 } else { 1 }
   spec after = before.after_tap(:restored(system), at)
   claim running(after) == running(before) + gain
 
   count_differs_at(
-    System.all,
-    Int(system),
+    before.office.systems,
+    before.office.number(system) - 1,
     it => after.is_restored(it),
     it => before.is_restored(it),
   )

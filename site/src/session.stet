@@ -2,6 +2,8 @@
 import storage
 import widgets/dialog
 import ./drill { Drill, Tap }
+import ./sample { sample_office }
+import ./wording
 
 const undo_pause = 500ms
 const reading_time = 5s
@@ -9,18 +11,19 @@ const reading_time = 5s
 // A phone may kill its browser at any moment, and this area survives that.
 live store = storage.slot(
   "drill",
-  Drill(),
+  Drill(sample_office()),
   area: :unsent,
   shows_notice: false,
   on.outside_change: @taken_back = none,
 )
 
 pub live current = @store.value
+pub live office = @current.office
 pub live is_unsaved = @store.has_failed
 pub live is_unreadable = @store.is_unreadable
 
 // What Undo has just taken back, until she's had time to read that or the drill changes again.
-pub var taken_back: Tap? = none
+pub var taken_back: Text? = none
 
 pub fn record(tap: Tap) {
   now = Clock.now()
@@ -46,7 +49,7 @@ pub fn undo(named: Tap) {
 
   if has_undone {
     pause_undo()
-    announce(named)
+    announce(wording.tap_name(@office, named))
   }
 }
 
@@ -57,7 +60,7 @@ action pause_undo() {
   await sleep(undo_pause)
 }
 
-action announce(undone: Tap) {
+action announce(undone: Text) {
   restart if running
 
   @taken_back = undone
@@ -78,6 +81,6 @@ pub fn offer_new_drill() {
 }
 
 fn erase() {
-  @store.set(Drill())
+  @store.change(it => it = Drill(it.office))
   @taken_back = none
 }

@@ -1,11 +1,15 @@
-// What each system has to have at hand to be restored, and so what a team is tempted to borrow.
+// What each of the sample's systems has to have at hand to be restored, and so what a team is
+// tempted to borrow.
 import ./drill { Item }
-import ./systems { System }
+import ./office { System }
+import ./sample { Sample, namesake }
 
-pub fn spare_name(system: System, item: Item) -> Text { spares(system)[Int(item)] }
+pub fn spare_name(system: System, item: Item) -> Text? {
+  "{spares(try namesake(system))[Int(item)]}"
+}
 
 // Each row has a key, a password, a document and an installer.
-table spares(system: System) -> [Str; 4] {
+table spares(system: Sample) -> [Str; 4] {
   :power     => ["generator key", "UPS password", "start-up sequence", "UPS firmware"]
   :network   => ["switch SSH key", "firewall password", "patching map", "switch firmware"]
   :vault     => ["unseal key", "root passphrase", "unsealing runbook", "vault installer"]

@@ -1,6 +1,6 @@
 // What a person does on the page and reads from it, for the page tests to share.
 import test_tabs { BrowserTab, css, wait }
-import ./systems { System }
+import ./sample { Sample }
 
 // Returns the number of systems running, and then the real score.
 pub fn scores(tab: BrowserTab) -> List<Text> { tab.texts(css(".score b")) }
@@ -12,7 +12,7 @@ pub fn restore(tab: BrowserTab, labels: [Str]) {
 pub fn undo(tab: BrowserTab) { tab.click(css(".undo")) }
 
 pub fn restore_everything(tab: BrowserTab) {
-  for system in System.all { restore(tab, [system.label]) }
+  for system in Sample.all { restore(tab, [system.label]) }
 }
 
 pub fn open_picker(tab: BrowserTab, label: Str) {

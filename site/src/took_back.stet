@@ -1,12 +1,10 @@
 // Says what Undo took back. A toast would cover buttons, so this lies over the diagram's legend.
-import ./drill { Tap }
-import ./wording
 
-pub view TookBack(tap: Tap?) {
+pub view TookBack(tap_name: Text?) {
   // A screen reader announces only a change to a status that was already there.
   <div role="status">
-    if tap is some(undone) {
-      <p class="took-back">"Took back: {wording.tap_name(undone)}"</p>
+    if tap_name is some(undone) {
+      <p class="took-back">"Took back: {undone}"</p>
     }
   </div>
 }

@@ -2,8 +2,7 @@
 import json
 import random
 import test_tabs { BrowserTab, css, open_tab, wait }
-import ./drill { Tap }
-import ./helpers { drill_of }
+import ./helpers { borrowed, drill_of, restored }
 import ./thumb { borrow, restore, scores, undo }
 
 with test_tabs
@@ -54,11 +53,11 @@ test "the words go when another tab changes the drill" {
 }
 
 test "a tab that has missed a save says that it took a tap back only if it did" {
-  (newest, words) =
-    each((Tap.restored(:vault), List<Text>()), (:restored(:power), ["Took back: Power restored"]))
+  cases: List<(Str, List<Text>)> = [("Vault", []), ("Power", ["Took back: Power restored"])]
+  (newest, words) = cases[each(0, 1)]
   tab = open_tab("/")
   restore(tab, ["Power"])
-  newer = drill_of([:restored(:network), newest])
+  newer = drill_of([restored("Network"), restored(newest)])
   tab.store(:unsent, "drill", json.encode(newer), is_heard: false)
   undo(tab)
   expect took_back(tab) == words
@@ -70,7 +69,11 @@ test "the longest words are in sight in each section, and cover or move no butto
   tab = open_tab("/")
   tab.resize(width, height)
   if each(false, true) { tab.click("Buttons under my left thumb") }
-  tab.store(:unsent, "drill", json.encode(drill_of([Tap.borrowed(:web_shop, :document); 4])))
+  tab.store(
+    :unsent,
+    "drill",
+    json.encode(drill_of(List.filled(4, borrowed("Web shop", :document)))),
+  )
   for section in ["Systems", "Fixes", "Log"] {
     tab.click(section)
     buttons = tab.bounding_boxes(css("button"))

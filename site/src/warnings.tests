@@ -2,7 +2,7 @@ import json
 import random
 import test_tabs { BrowserTab, css, open_tab, role }
 import ./drill { Drill }
-import ./systems { System }
+import ./sample { Sample }
 import ./thumb { borrow, restore, scores, undo }
 import ./wording
 
@@ -10,7 +10,7 @@ with test_tabs
 
 type Step = restore | borrow | undo | new_drill | dismiss | fill_storage | free_storage | reload
 
-fn take_step(tab: BrowserTab, step: Step, system: System) {
+fn take_step(tab: BrowserTab, step: Step, system: Sample) {
   has_taps = tab.is_enabled(css(".undo"))
   match step {
     :restore => restore(tab, [system.label])
@@ -28,7 +28,8 @@ fn take_step(tab: BrowserTab, step: Step, system: System) {
 
 fn saved_log(tab: BrowserTab) -> List<Text> {
   text = tab.stored(:unsent, "drill") else return []
-  json.decode<Drill>(text).entries.reversed().map(entry => wording.tap_name(entry.tap))
+  saved = json.decode<Drill>(text)
+  saved.entries.reversed().map(entry => wording.tap_name(saved.office, entry.tap))
 }
 
 // It takes a few long walks, since a page is too slow to open for hundreds of short ones.
@@ -40,7 +41,7 @@ test "every section warns her for as long as a reload would change the drill" {
   tab.set_storage_full(true)
   for _ in 0..30 {
     saved_before = saved_log(tab)
-    take_step(tab, Step.all[dice.below(Step.all.size)], System.all[dice.below(3)])
+    take_step(tab, Step.all[dice.below(Step.all.size)], Sample.all[dice.below(3)])
     tab.click("Log")
     is_at_risk = tab.texts(css(".event")) != saved_log(tab)
     has_just_saved = saved_log(tab) != saved_before

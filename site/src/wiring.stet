@@ -1,6 +1,6 @@
 // Where the wiring diagram puts its boxes and wires. The boxes fill a grid a column at a time, in
 // the order of their numbers, so that the wires run from left to right.
-import ./systems { System, needs }
+import ./office { Office, System }
 
 pub const box_width = 70
 pub const box_height = 36
@@ -18,49 +18,58 @@ pub data Point { x: Int, y: Int }
 // It has a junction if it branches off the lead that comes out of its source's side.
 pub data Wire { from: System, key to: System, points: List<Point>, junction: Point? = none }
 
-fn column(system: System) -> Int { Int(system) / rows }
+fn column(office: Office, system: System) -> Int { (office.number(system) - 1) / rows }
 
-fn row(system: System) -> Int { Int(system) % rows }
+fn row(office: Office, system: System) -> Int { (office.number(system) - 1) % rows }
 
 // The top left corner of the system's box.
-pub fn corner(system: System) -> Point {
-  Point { x: column(system) * column_pitch, y: row(system) * row_pitch }
+pub fn corner(office: Office, system: System) -> Point {
+  Point { x: column(office, system) * column_pitch, y: row(office, system) * row_pitch }
 }
 
 fn Point.moved(self, right: Int, down: Int) -> Point { Point { x: @x + right, y: @y + down } }
 
 // One wire for each system that needs this one.
-pub fn wires_from(source: System) -> List<Wire> {
-  System.all.filter(system => needs(system).has(source)).map(system => route(source, system))
+pub fn wires_from(office: Office, source: System) -> List<Wire> {
+  office.systems
+    .filter(system => office.needs(system).has(source))
+    .map(system => route(office, source, system))
 }
 
-fn route(from: System, to: System) -> Wire {
-  match column(to) - column(from) {
-    0 => straight_down(from, to)
-    1 => to_next_column(from, to)
-    else => over_the_top(from, to)
+fn route(office: Office, from: System, to: System) -> Wire {
+  match column(office, to) - column(office, from) {
+    0 => straight_down(office, from, to)
+    1 => to_next_column(office, from, to)
+    else => over_the_top(office, from, to)
   }
 }
 
-fn top_terminal(system: System) -> Point { corner(system).moved(box_width / 2, 0) }
-
-fn straight_down(from: System, to: System) -> Wire {
-  Wire { from, to, points: [top_terminal(from).moved(0, box_height), top_terminal(to)] }
+fn top_terminal(office: Office, system: System) -> Point {
+  corner(office, system).moved(box_width / 2, 0)
 }
 
-fn over_the_top(from: System, to: System) -> Wire {
-  (start, end) = (top_terminal(from), top_terminal(to))
+fn straight_down(office: Office, from: System, to: System) -> Wire {
+  Wire {
+    from,
+    to,
+    points: [top_terminal(office, from).moved(0, box_height), top_terminal(office, to)],
+  }
+}
+
+fn over_the_top(office: Office, from: System, to: System) -> Wire {
+  (start, end) = (top_terminal(office, from), top_terminal(office, to))
   bend = start.moved(0, -terminal_spacing)
   Wire { from, to, points: [start, bend, Point { x: end.x, y: bend.y }, end] }
 }
 
 // Each row has a lane of its own, so wires from different sources may cross but never overlap.
-fn to_next_column(from: System, to: System) -> Wire {
-  start = corner(from).moved(box_width, box_height / 2)
-  end = corner(to).moved(0, box_height / 2 + (row(from) - row(to)) * terminal_spacing)
-  if row(from) == row(to) { return Wire { from, to, points: [start, end] } }
+fn to_next_column(office: Office, from: System, to: System) -> Wire {
+  start = corner(office, from).moved(box_width, box_height / 2)
+  end = corner(office, to)
+    .moved(0, box_height / 2 + (row(office, from) - row(office, to)) * terminal_spacing)
+  if row(office, from) == row(office, to) { return Wire { from, to, points: [start, end] } }
 
-  junction = start.moved(row(from) * lane_spacing + 1, 0)
+  junction = start.moved(row(office, from) * lane_spacing + 1, 0)
   Wire { from, to, points: [start, junction, Point { x: junction.x, y: end.y }, end], junction }
 }
 

@@ -1,6 +1,9 @@
 // The routing is simple, and suits only some wirings. These tests say if a change outgrows it.
+import ./sample { sample_office }
 
-fn all_wires() -> List<Wire> { System.all.flat_map(wires_from) }
+fn all_wires() -> List<Wire> {
+  sample_office().systems.flat_map(it => wires_from(sample_office(), it))
+}
 
 // Every point along the wire, one unit apart.
 fn trail(wire: Wire) -> List<Point> {
@@ -17,8 +20,9 @@ fn trail(wire: Wire) -> List<Point> {
 }
 
 fn box_at(point: Point) -> System? {
-  System.all.first_where(system => {
-    0 <= point.x - corner(system).x <= box_width and 0 <= point.y - corner(system).y <= box_height
+  sample_office().systems.first_where(system => {
+    0 <= point.x - corner(sample_office(), system).x <= box_width
+      and 0 <= point.y - corner(sample_office(), system).y <= box_height
   })
 }
 
@@ -33,7 +37,7 @@ test "wires from different systems meet at just one crossing" {
   var meetings = 0
   for one in all_wires() {
     for other in all_wires() {
-      if one.from.number() < other.from.number() {
+      if one.from.name_key < other.from.name_key {
         meetings += trail(one).count(point => trail(other).has(point))
       }
     }
