@@ -3,36 +3,52 @@ import ./drill { Drill }
 import ./office { System }
 import ./sample { Sample, namesake }
 import ./score
-import ./wiring { Wire, box_height, box_width }
+import ./wiring { Frame, Layout, Wire, margin, row_height, sheet_height, sheet_width, top_margin }
 import ./wording
 
 // Whatever rests on `at_risk` is outlined, to show what a borrowing there would cost.
 pub view Diagram(drill: Drill, at_risk: System?) {
+  live layout = Layout(drill.office)
+  live is_oversized = @layout.width > sheet_width or @layout.height > sheet_height
+
   <figure>
-    <svg
-      class="circuit"
-      viewBox="-4 -14 372 148"
-      role="img"
-      aria-label="Wiring diagram. The list of systems says the same in words."
-    >
-      for source in drill.office.systems {
-        <g class="harness is-{score.standing(drill, source).name}">
-          for wire in wiring.wires_from(drill.office, source) {
-            <polyline class="clearance" points={wire.outline()}/>
-          }
-          for wire in wiring.wires_from(drill.office, source) { <Lead wire={wire}/> }
-        </g>
-      }
-      for system in drill.office.systems {
-        <Part
-          drill={drill}
-          system={system}
-          is_at_risk={at_risk is some(base) and drill.office.fallout(base).has(system)}
-        />
-      }
-    </svg>
+    <div class="sheet">
+      <div class="window" class.scrolls={@is_oversized}>
+        <Circuit drill={drill} layout={@layout} at_risk={at_risk}/>
+      </div>
+    </div>
     <Legend/>
   </figure>
+}
+
+view Circuit(drill: Drill, layout: Layout, at_risk: System?) {
+  live threatened = at_risk.map(base => drill.office.fallout(base)) else []
+
+  <svg
+    class="circuit"
+    viewBox="{-margin} {-top_margin} {layout.width} {layout.height}"
+    style.--width={layout.width}
+    style.--height={layout.height}
+    role="img"
+    aria-label="Wiring diagram. The list of systems says the same in words."
+  >
+    for source in drill.office.systems {
+      harness = layout.wires.filter(wire => wire.from == source)
+      <g class="harness is-{score.standing(drill, source).name}">
+        for wire in harness { <polyline class="clearance" points={wire.outline()}/> }
+        for wire in harness { <Lead wire={wire}/> }
+      </g>
+    }
+    for frame in layout.frames {
+      // Boxes further along are struck later, so the damage is seen to spread.
+      <Part
+        drill={drill}
+        frame={frame}
+        is_at_risk={@threatened.has(frame.system)}
+        strike_delay_ms={frame.x * 750 / layout.width}
+      />
+    }
+  </svg>
 }
 
 view Lead(wire: Wire) {
@@ -44,31 +60,39 @@ view Lead(wire: Wire) {
     d="M0 0l-6 -3v6z"
     transform="translate({end.x} {end.y}) rotate({if before.x == end.x { 90 } else { 0 }})"
   />
-  if wire.junction is some(junction) {
+  for at, junction in wire.junctions key at {
     <circle class="solder" cx={junction.x} cy={junction.y} r="2.5"/>
   }
 }
 
-view Part(drill: Drill, system: System, is_at_risk: Bool) {
+view Part(drill: Drill, frame: Frame, is_at_risk: Bool, strike_delay_ms: Int) {
+  system = frame.system
   standing = score.standing(drill, system)
-  corner = wiring.corner(drill.office, system)
+  middle = frame.width / 2
 
   <g
     class="part is-{standing.name}"
     class.running={drill.is_restored(system)}
     class.at-risk={is_at_risk}
-    transform="translate({corner.x} {corner.y})"
+    transform="translate({frame.x} {frame.y})"
   >
     <title>"{drill.office.label(system)}: {wording.verdict(drill, system)}"</title>
-    <rect width={box_width} height={box_height} rx="2"/>
-    <text class="part-number" x="5" y="12">"{drill.office.number(system)}"</text>
-    <path class="symbol" d={symbol(namesake(system))} transform="translate(35 11)"/>
-    <text class="name caps" x="35" y="31">{drill.office.label(system)}</text>
-    if standing is :borrowed | :struck {
-      // Boxes further along are struck later, so the damage is seen to spread.
-      <path class="strike" d="M3 17L67 3" pathLength="1" style.animation-delay="{corner.x * 2}ms"/>
-    }
-    <g transform="translate(61 9)"><Lamp/></g>
+    <rect width={frame.width} height={frame.height} rx="2"/>
+    <g transform="translate(0 {(frame.height - row_height) / 2})">
+      <text class="part-number" x="5" y="12">"{drill.office.number(system)}"</text>
+      <path class="symbol" d={symbol(namesake(system))} transform="translate({middle} 11)"/>
+      <text class="name caps" x={middle} y="31">{drill.office.label(system)}</text>
+      if standing is :borrowed | :struck {
+        // It stays above the name.
+        <path
+          class="strike"
+          d="M3 17L{frame.width - 3} 3"
+          pathLength="1"
+          style.animation-delay="{strike_delay_ms}ms"
+        />
+      }
+      <g transform="translate({frame.width - 9} 9)"><Lamp/></g>
+    </g>
   </g>
 }
 

@@ -1,5 +1,8 @@
-import test_tabs { BrowserTab, css, open_tab }
-import ./thumb { borrow, cancel_picker, open_picker, restore, undo }
+import test_tabs { BrowserTab, css, open_tab, wait }
+import ./drill { Tap }
+import ./helpers { Shape, drill_of, office_of }
+import ./office_text
+import ./thumb { borrow, cancel_picker, is_within, open_picker, restore, resume, undo }
 
 with test_tabs
 
@@ -45,5 +48,60 @@ test "a strike stays clear of its box's name" {
   expect strikes.size == 12
   for name in tab.bounding_boxes(css(".part .name")) {
     expect not strikes.any(strike => strike.overlaps(name))
+  }
+}
+
+test "a system that's named as one of the sample's has its symbol, and the others a plain one" {
+  tab = open_tab("/")
+  phone = tab.attribute(css(".part:nth-child(4 of .part) .symbol"), "d") else panic("it's drawn")
+  resume(tab, drill_of([], office: office_text.parse("SAN\nPHONES\nHosts")))
+  expect parts(tab, ":has(.symbol[d='{phone}'])") == ["PHONES"]
+  expect parts(tab, ":has(.symbol[d='{symbol(none)}'])") == ["SAN", "Hosts"]
+}
+
+// wiring.tests checks that no wire of the layout passes through a box.
+fn expect_as_laid_out(tab: BrowserTab, layout: Layout) {
+  wires = layout.wires.map(wire => ".wire[points='{wire.outline()}']") + ["nothing"]
+  expect tab.count(css(wires.join(", "))) == layout.wires.size
+  expect tab.count(css(".wire")) == layout.wires.size
+  for place, frame in layout.frames {
+    box = ".part[transform='translate({frame.x} {frame.y})']"
+    size = "rect[width='{frame.width}'][height='{frame.height}']"
+    expect tab.texts(css("{box}:has({size}) .part-number")) == ["{place + 1}"]
+  }
+}
+
+test "an extreme office has the sample's room and lettering, and all of it comes into sight" {
+  set_time_limit(120s)
+  (width, height) = each((390, 760), (320, 568), (740, 340))
+  tab = open_tab("/")
+  tab.resize(width, height)
+  room = tab.bounding_box(css("figure")).height
+  lettering = tab.bounding_boxes(css(".name"))[0].height
+  expect is_within(tab.bounding_box(css(".circuit")), tab.bounding_box(css(".window")))
+
+  for shape in [Shape.single, :unwired, :chain, :last_needs_all] {
+    office = office_of(shape)
+    resume(tab, drill_of(office.systems.map(it => Tap.borrowed(it, :key)), office: office))
+    wait(1s)
+    expect_as_laid_out(tab, Layout(office))
+    expect parts(tab, "") == office.labels(office.systems)
+    expect tab.bounding_box(css("figure")).height <= room
+    (window, start) = (tab.bounding_box(css(".window")), tab.bounding_box(css(".circuit")))
+    boxes = tab.bounding_boxes(css(".part rect"))
+    strikes = tab.bounding_boxes(css(".strike"))
+    expect strikes.size == boxes.size
+    for place, name in tab.bounding_boxes(css(".name")) {
+      expect name.height >= lettering - 0.01 and is_within(name, boxes[place])
+      expect is_within(boxes[place], start) and boxes[place].width < window.width
+      expect not strikes.any(strike => strike.overlaps(name))
+    }
+
+    tab.scroll_by(css(".window"), 5000, 5000)
+    wait(1s)
+    end = tab.bounding_box(css(".circuit"))
+    expect start.x >= window.x - 0.5 and start.y >= window.y - 0.5
+    expect end.x + end.width <= window.x + window.width + 1
+    expect end.y + end.height <= window.y + window.height + 1
   }
 }

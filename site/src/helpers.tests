@@ -1,6 +1,7 @@
+import random
 import ./copier { Copier }
 import ./drill { Drill, Item, Tap }
-import ./office { Office, System }
+import ./office { Listing, Office, System }
 import ./sample { sample_office }
 
 fn any_time() -> Moment { Moment.checked_from_ms(0) else panic("1970 is in range") }
@@ -39,6 +40,43 @@ pub fn taps_of(picks: [Pick], office: Office = sample_office()) -> List<Tap> {
 pub fn restore_all_but(down: [Place], office: Office = sample_office()) -> List<Tap> {
   skipped = down.map(place => system_at(place, office: office))
   restore_all(office: office).filter(tap => not skipped.has(tap.system()))
+}
+
+fn arranged(lines: [Listing]) -> Office { Office.arranged(lines) else panic("it has no loop") }
+
+// The ticket's four extreme offices, and one with every wire that it could have.
+pub type Shape = single | unwired | chain | last_needs_all | fully_wired
+
+// Each name has 20 characters, and some are as wide as letters get.
+fn long_name(place: Int) -> Text {
+  stem = ["Domain controller ", "WMWMWMWMWMWMWMWMWM", "Système téléphone ", "ЖШЩЮЖШЩЮЖШЩЮЖШЩЮЖШ"]
+  "{stem[place / 3 % 4]}{(place + 1).zero_pad(2)}"
+}
+
+pub fn office_of(shape: Shape) -> Office {
+  arranged(List.filled_by(if shape == :single { 1 } else { 20 }, place => {
+    earlier = List.filled_by(place, other => System(long_name(other)))
+    Listing(long_name(place), match shape {
+      :chain => earlier.last_items(1)
+      :last_needs_all if place == 19 => earlier
+      :fully_wired => earlier
+      else => []
+    })
+  }))
+}
+
+// It has 1 to 20 systems, and anything from no wires to nearly all.
+pub fn random_office(seed: u32) -> Office {
+  var dice = random.new(seed), lines = List<Listing>()
+  percent = [10, 20, 50, 100][dice.below(4)]
+  for place in 0..=dice.below(20) {
+    chance = dice.below(percent + 1)
+    needs = lines.map(line => line.system).filter(_ => dice.below(100) < chance)
+    lines.push(Listing("{"x".repeat(dice.below(18))}S{place}", needs))
+  }
+
+  dice.shuffle(edit lines)
+  arranged(lines)
 }
 
 pub data LockedClipboard {}

@@ -1,5 +1,7 @@
 // What a person does on the page and reads from it, for the page tests to share.
-import test_tabs { BrowserTab, css, wait }
+import json
+import test_tabs { BoundingBox, BrowserTab, css, wait }
+import ./drill { Drill }
 import ./sample { Sample }
 
 // Returns the number of systems running, and then the real score.
@@ -29,4 +31,18 @@ pub fn borrow(tab: BrowserTab, label: Str, item: Str) {
 pub fn cancel_picker(tab: BrowserTab) {
   tab.click("Cancel")
   wait(500ms)
+}
+
+// Opens the page on a drill that she saved earlier.
+pub fn resume(tab: BrowserTab, saved: Drill) {
+  tab.store(:unsent, "drill", json.encode(saved))
+  tab.reload()
+}
+
+// A browser rounds its measurements, so this allows half a pixel.
+pub fn is_within(inner: BoundingBox, outer: BoundingBox) -> Bool {
+  inner.x >= outer.x - 0.5
+    and inner.y >= outer.y - 0.5
+    and inner.x + inner.width <= outer.x + outer.width + 0.5
+    and inner.y + inner.height <= outer.y + outer.height + 0.5
 }

@@ -1,17 +1,14 @@
-// The routing is simple, and suits only some wirings. These tests say if a change outgrows it.
+import ./helpers { Shape, office_of, random_office }
 import ./sample { sample_office }
-
-fn all_wires() -> List<Wire> {
-  sample_office().systems.flat_map(it => wires_from(sample_office(), it))
-}
 
 // Every point along the wire, one unit apart.
 fn trail(wire: Wire) -> List<Point> {
   var at = wire.points[0]
   var passed: List<Point> = [at]
   for next in wire.points {
+    expect next.x == at.x or next.y == at.y
     while at != next {
-      at = at.moved((next.x - at.x).clamp(-1, 1), (next.y - at.y).clamp(-1, 1))
+      at = Point { x: at.x + (next.x - at.x).clamp(-1, 1), y: at.y + (next.y - at.y).clamp(-1, 1) }
       passed.push(at)
     }
   }
@@ -19,29 +16,78 @@ fn trail(wire: Wire) -> List<Point> {
   passed
 }
 
-fn box_at(point: Point) -> System? {
-  sample_office().systems.first_where(system => {
-    0 <= point.x - corner(sample_office(), system).x <= box_width
-      and 0 <= point.y - corner(sample_office(), system).y <= box_height
-  })
-}
-
-test "each wire touches the edges of its own two boxes, and no other box" {
-  expect all_wires().size == 15
-  for wire in all_wires() {
-    expect trail(wire).filter_map(box_at) == [wire.from, wire.to]
-  }
-}
-
-test "wires from different systems meet at just one crossing" {
-  var meetings = 0
-  for one in all_wires() {
-    for other in all_wires() {
-      if one.from.name_key < other.from.name_key {
-        meetings += trail(one).count(point => trail(other).has(point))
-      }
+fn boxes_at(layout: Layout, point: Point) -> List<System> {
+  var found = List<System>()
+  for box in layout.frames {
+    if 0 <= point.x - box.x <= box.width and 0 <= point.y - box.y <= box.height {
+      found.push(box.system)
     }
   }
 
-  expect meetings == 1
+  found
 }
+
+fn expect_on_the_sheet(layout: Layout, x: Int, y: Int) {
+  expect 0 < x + margin < layout.width and 0 < y + top_margin < layout.height
+}
+
+fn expect_boxes_apart(layout: Layout) {
+  for place, one in layout.frames {
+    expect_on_the_sheet(layout, one.x, one.y)
+    expect_on_the_sheet(layout, one.x + one.width, one.y + one.height)
+    for other in layout.frames[..place] {
+      expect other.x + other.width < one.x or other.y + other.height < one.y
+    }
+  }
+}
+
+// Wires from different systems may cross, but never run together, and never meet at a bend.
+fn crossings(layout: Layout) -> Int {
+  var owners = Map<(Int, Int), System>(), met = Set<(Int, Int)>()
+  for wire in layout.wires {
+    var was_shared = false
+    for point in trail(wire) {
+      is_shared = owners.get_or_insert((point.x, point.y), wire.from) != wire.from
+      expect not (is_shared and was_shared)
+      if is_shared { met.add((point.x, point.y)) }
+      was_shared = is_shared
+    }
+  }
+
+  for wire in layout.wires {
+    expect not wire.points.any(bend => met.has((bend.x, bend.y)))
+  }
+
+  met.size
+}
+
+fn expect_well_drawn(office: Office) {
+  layout = Layout(office)
+  expect layout.frames.map(box => box.system) == office.systems
+  expect_boxes_apart(layout)
+  for system in office.systems {
+    expect layout.wires.filter(wire => wire.to == system).map(wire => wire.from)
+      == office.needs(system)
+  }
+
+  // Each wire touches the edges of its own two boxes, and no other box.
+  for wire in layout.wires {
+    expect trail(wire).flat_map(point => boxes_at(layout, point)) == [wire.from, wire.to]
+    for bend in wire.points { expect_on_the_sheet(layout, bend.x, bend.y) }
+  }
+
+  _ = crossings(layout)
+}
+
+test "the sample fills the sheet, with just one crossing, and a dot wherever a wire branches" {
+  expect_well_drawn(sample_office())
+  layout = Layout(sample_office())
+  expect (layout.width, layout.height) == (sheet_width, sheet_height)
+  expect (layout.wires.size, crossings(layout)) == (15, 1)
+  dots = layout.wires.flat_map(wire => wire.junctions.map(dot => (dot.x, dot.y)))
+  expect Set.of(dots) == Set.of([(76, 65), (82, 112), (180, 65), (186, 112), (278, 112)])
+}
+
+test "the extreme offices are well drawn" { expect_well_drawn(office_of(each(Shape.all))) }
+
+test "any office is well drawn" (seed: u32) { expect_well_drawn(random_office(seed)) }
