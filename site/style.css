@@ -96,6 +96,7 @@ button {
 
 .prose {
   padding: 0.65rem 0.75rem 0;
+  overflow-wrap: anywhere;
 
   & > h2 { margin: 0 0 0.15rem; font-size: 1.15rem }
   & p { margin: 0 0 0.65rem; font-size: 0.88rem; line-height: 1.3 }

@@ -25,6 +25,7 @@
 .about {
   flex: 1;
   min-width: 0;
+  overflow-wrap: anywhere;
 }
 
 h2 {
@@ -39,9 +40,10 @@ h2 {
   text-decoration-thickness: 2px;
 }
 
-/* Two lines fit beside the buttons. With more, the rows would shift under her thumb. */
+/* It always takes two lines. If its height changed, the rows would shift under her thumb. */
 .verdict {
   display: -webkit-box;
+  height: 2.4em;
   margin: 0;
   overflow: hidden;
   color: var(--tone);

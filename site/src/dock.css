@@ -69,6 +69,7 @@ footer :global([aria-selected="true"]) {
   color: var(--faded);
   font-size: 0.72rem;
   line-height: inherit;
+  overflow-wrap: anywhere;
 }
 
 .mirrored { flex-direction: row-reverse }

@@ -20,6 +20,7 @@ h2 {
   margin: 0;
   font-size: 1.1rem;
   letter-spacing: 0;
+  overflow-wrap: anywhere;
 }
 
 .stakes {

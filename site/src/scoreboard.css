@@ -65,8 +65,8 @@ small {
 .gauge {
   display: grid;
   flex: 1;
-  grid-template-columns: repeat(6, 1fr);
-  gap: 2px;
+  grid-template-columns: repeat(var(--columns), 1fr);
+  gap: 2px min(2px, 8%);
   align-self: center;
   margin-inline-start: 0.25rem;
 }

@@ -26,7 +26,8 @@ view Score(label: Str, count: Int, total: Int) {
       // A new key replays the counter's roll.
       <b key={count}>"{count}"</b>
       <small>" of {total}"</small>
-      <span class="gauge" aria-hidden="true">
+      // Three rows of pips are as tall as the number.
+      <span class="gauge" style.--columns={max(6, total.ceil_div(3))} aria-hidden="true">
         for bar in 0..total { <i class.lit={bar < count}></i> }
       </span>
     </dd>

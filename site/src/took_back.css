@@ -7,5 +7,6 @@
   background: var(--ink);
   color: var(--plate);
   font: 700 0.9rem/1.25rem var(--font-heading);
+  overflow-wrap: anywhere;
   text-align: center;
 }
