@@ -14,6 +14,10 @@ pub spec fn was_borrowed_for(drill: Drill, system: System) -> Bool {
   }
 }
 
+pub spec fn has_taps(drill: Drill, system: System) -> Bool {
+  was_restored(drill, system) or was_borrowed_for(drill, system)
+}
+
 // Whether `system` is `base`, or a chain of wires leads to it from there.
 pub spec fn depends_on(office: Office, system: System, base: System) -> Bool {
   decreases office.systems.find(system) else 0

@@ -1,9 +1,10 @@
 // A drill is an office, and the list of taps that were made in it. Everything else is worked out
 // from those, so nothing can be left behind when a tap is taken back.
 import json { Json }
-import ./brief { was_borrowed_for, was_restored }
+import ./brief { has_taps, was_borrowed_for, was_restored }
 import ./drill_v1 { DrillV1 }
 import ./office { Office, System }
+import ./refusal { Refusal }
 
 // What can be borrowed, from the hardest to replace to the easiest.
 pub table Item | label: Str {
@@ -81,7 +82,7 @@ pub fn Drill.after_tap(self, tap: Tap, at: Moment) -> Drill {
 
   if not @office.has(tap.system()) { return self }
   if tap is :restored(system) and @is_restored(system) { return self }
-  Drill { ..self, entries: copy @entries + [Entry { tap, at }] }
+  Drill { ..copy self, entries: copy @entries + [Entry { tap, at }] }
 }
 
 // `named` is the tap that she saw on the button. It may not be the last, if another tab has saved.
@@ -89,7 +90,24 @@ pub fn Drill.after_undo(self, named: Tap) -> Drill {
   claim result.office == @office
 
   if @last_tap() != named { return self }
-  Drill { ..self, entries: @entries[..@entries.size - 1] }
+  Drill { ..copy self, entries: @entries[..@entries.size - 1] }
+}
+
+// A tap knows its system by name, so the taps carry over just as they are.
+pub fn Drill.after_edit(self, edited: Office) -> Drill fails Refusal {
+  spec left_out =
+    @office.systems.filter(system => has_taps(self, system) and not edited.systems.has(system))
+  claim succeeds == left_out.is_empty()
+  claim if succeeds { result.office == edited and result.entries == @entries }
+  claim if fails refusal { refusal == :has_taps(@office.label(left_out[0])) }
+
+  for system in @office.systems {
+    if not edited.has(system) and @entries.any(entry => entry.tap.system() == system) {
+      fail :has_taps(@office.label(system))
+    }
+  }
+
+  Drill { office: edited, entries: @entries }
 }
 
 pub proof fn restoring_twice_is_restoring_once(

@@ -1,4 +1,5 @@
 import ./helpers { Pick, borrowed, drill_of, restored, taps_of }
+import ./office_text { parse }
 
 test "a second tap on restored leaves no trace" {
   drill = drill_of([restored("Power"), restored("Vault"), restored("Power")])
@@ -34,3 +35,10 @@ test "saved text that restores a system twice, or one that isn't listed, is refu
 }
 
 expect drill_of([restored("Tape"), borrowed("Tape", :key)]).entries.is_empty()
+
+test "an edit may not leave out a system that has taps, and names the first in the old order" {
+  drill = drill_of([restored("Email"), borrowed("Vault", :key), restored("Power")])
+  expect drill.after_edit(parse("power")) fails Refusal.has_taps("Vault")
+  expect drill.after_edit(parse("power\nvault")) fails Refusal.has_taps("Email")
+  expect drill.after_edit(parse("EMAIL\npower: email\nvault")).entries == drill.entries
+}

@@ -1,29 +1,9 @@
 // An office as she types it, with a line such as "Hosts: SAN, Core switch" for each system.
 import unicode
 import ./office { Listing, Office, System, most_systems }
-import ./wording { joined_by_and }
+import ./refusal { Refusal }
 
-const longest_name = 20
-
-// Why a Save is refused. Lines are counted from 1, including the blank ones.
-pub type Refusal =
-  | wrong_count
-  | bad_name(line: Int)
-  | listed_twice(line: Int, name: Text)
-  | unlisted_need(line: Int, name: Text)
-  | circular(line: Int, name: Text, through: List<Text>)
-
-pub fn Refusal.sentence(self) -> Text {
-  match self {
-    :wrong_count => "List 1 to {most_systems} systems."
-    :bad_name(line) => "Line {line}: a name has 1 to {longest_name} characters, and no comma."
-    :listed_twice(line, name) => "Line {line}: {name} is already listed."
-    :unlisted_need(line, name) => "Line {line}: {name} isn't listed."
-    :circular(line, name, through) if through.is_empty() => "Line {line}: {name} relies on itself."
-    :circular(line, name, through) =>
-      "Line {line}: {name} relies on itself, through {joined_by_and(through)}."
-  }
-}
+pub const longest_name = 20
 
 data Line { number: Int, name: Str, needs: List<Str> }
 

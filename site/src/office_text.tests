@@ -1,4 +1,5 @@
 import random
+import ./wording { joined_by_and }
 
 // What the box would open with next time, or else the refusal. " / " stands for a new line.
 fn outcome(typed: Str) -> Text {
