@@ -27,6 +27,7 @@ claim before session.erase() { dialog.confirm returned true }
 claim never uses Storage.set except [
   session.record,
   session.undo,
+  session.save_office,
   session.erase,
   hand.choose,
   offline_copy.cached,

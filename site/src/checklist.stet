@@ -18,7 +18,8 @@ pub view Checklist(is_shown: Bool) {
     <div class="briefing">
       <p>
         "The office has burned down. Tap " <b>"Restored"</b> " as each system comes up, and "
-        <b>"Borrowed"</b> " whenever someone uses a thing that was inside."
+        <b>"Borrowed"</b> " whenever someone uses a thing that was inside. "
+        "To score your own office, tap " <b>"Edit systems"</b> " on the Log."
       </p>
       <Readiness/>
     </div>

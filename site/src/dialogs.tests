@@ -1,8 +1,8 @@
-// Where the three dialogs land on a phone.
+// Where the four dialogs land on a phone.
 import test_tabs { BrowserTab, css, open_tab, wait }
 import ./copier { Copier }
 import ./helpers { LockedClipboard }
-import ./thumb { borrow, cancel_picker, open_picker, restore }
+import ./thumb { borrow, cancel_picker, open_picker, restore, scores }
 
 with test_tabs
 with Copier = LockedClipboard {}
@@ -69,4 +69,70 @@ test "however late it comes, a second tap on an answer to a dialog can't change 
     tab.click("New drill")
     expect_harmless_behind(tab, answer)
   }
+}
+
+test "the editor fits, holds its buttons still, and is safe from a double tap on any of them" {
+  set_time_limit(120s)
+  (width, height) = each((320, 568), (390, 760), (568, 280), (840, 390), (900, 520))
+  tab = open_tab("/")
+  tab.resize(width, height)
+  is_left_handed = each(false, true)
+  if is_left_handed { tab.click("Buttons under my left thumb") }
+
+  // The warning about storage lifts Edit systems.
+  tab.set_storage_full(true)
+  restore(tab, ["Power"])
+  tab.click("Log")
+  opener = tab.bounding_box("Edit systems")
+  tab.click("Edit systems")
+  expect_all_in_sight(tab, height)
+  buttons = tab.bounding_boxes(css("dialog button"))
+  expect not buttons.any(button => button.overlaps(opener))
+  expect (tab.bounding_box("Save").x < tab.bounding_box("Cancel").x) == is_left_handed
+
+  tab.paste(css("textarea"), "\nSAN: {"no such thing ".repeat(50)}")
+  tab.click("Save")
+  expect tab.has_text(css(".refusal"), "no such thing no such thing")
+  expect_all_in_sight(tab, height)
+  expect tab.bounding_boxes(css("dialog button")) == buttons
+  expect_harmless_behind(tab, "Cancel")
+  tab.click("Edit systems")
+  expect_harmless_behind(tab, "Save")
+}
+
+test "a double tap on Save or Cancel, quick or slow, neither scores nor undoes" {
+  set_time_limit(120s)
+  (width, height) = each((390, 760), (740, 340))
+  tab = open_tab("/")
+  tab.resize(width, height)
+  restore(tab, ["Power"])
+  tab.click("Log")
+  for answer in ["Save", "Cancel"] {
+    for gap in [100ms, 800ms] {
+      tab.click("Edit systems")
+      wait(500ms)
+      tab.point_at(answer, 40, 20)
+      for _ in 0..2 {
+        tab.pointer_down()
+        tab.pointer_up()
+        wait(gap)
+      }
+
+      expect scores(tab) == ["1", "1"] and tab.count(css("dialog")) == 0
+      expect tab.texts(css(".event")) == ["Power restored"]
+    }
+  }
+}
+
+test "a tap outside the editor keeps her text, and Escape cancels" {
+  tab = open_tab("/")
+  tab.resize(390, 760)
+  for label in ["Log", "Edit systems"] { tab.click(label) }
+  tab.type(css("textarea"), "SAN")
+  tab.point_at(css("dialog"), 195, 540)
+  tab.pointer_down()
+  tab.pointer_up()
+  expect tab.value(css("textarea")) == "SAN"
+  tab.press("escape")
+  expect tab.count(css("dialog")) == 0 and tab.count(css(".part")) == 12
 }

@@ -1,13 +1,16 @@
-// Every tap with its time, the newest first, and the way to start again.
+// Every tap with its time, the newest first, and the ways to edit the office and start again.
 import icons { Icon }
 import locale
 import ./drill { Entry }
+import ./office_editor { OfficeEditor }
 import ./picker { ItemIcon }
 import ./readiness { Readiness }
 import ./session
 import ./wording
 
 pub view Logbook() {
+  var is_editing = false
+
   <div class="leaf prose">
     <h2 class="caps">"Service log"</h2>
     <Readiness/>
@@ -20,8 +23,11 @@ pub view Logbook() {
     </ol>
   </div>
 
-  // A new drill stays here. Among the systems, a second tap on Clear it all would score.
+  // An edit or a new drill stays here. Among the systems, a second tap on its answer would score.
   <div class="leaf-buttons">
+    <button class="push caps" aria-haspopup="dialog" on.click={@is_editing = true}>
+      <Icon name={icons.pencil}/>"Edit systems"
+    </button>
     <button
       class="push caps"
       disabled={session.current.entries.is_empty()}
@@ -30,6 +36,7 @@ pub view Logbook() {
       <Icon name={icons.rotate_ccw}/>"New drill"
     </button>
   </div>
+  if @is_editing { <OfficeEditor on.close={@is_editing = false}/> }
 }
 
 view LogEntry(entry: Entry) {

@@ -1,7 +1,10 @@
-// The drill that's under way. It's saved at each tap, and only this file can change it.
+// The drill that's under way, with its office. It's saved at each tap and each edit, and only this
+// file can change it.
 import storage
 import widgets/dialog
 import ./drill { Drill, Tap }
+import ./office_text
+import ./refusal { Refusal }
 import ./sample { sample_office }
 import ./wording
 
@@ -65,6 +68,13 @@ action announce(undone: Text) {
 
   @taken_back = undone
   await sleep(reading_time)
+  @taken_back = none
+}
+
+// It's judged against the newest saved drill, which may have taps that this tab hasn't heard of.
+pub fn save_office(typed: Str) fails Refusal {
+  edited = office_text.parse(typed)
+  @store.change(it => it = it.after_edit(edited))
   @taken_back = none
 }
 

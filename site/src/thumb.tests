@@ -33,6 +33,17 @@ pub fn cancel_picker(tab: BrowserTab) {
   wait(500ms)
 }
 
+pub fn open_editor(tab: BrowserTab) {
+  for label in ["Log", "Edit systems"] { tab.click(label) }
+}
+
+// In `typed`, " / " stands for a new line.
+pub fn save_office(tab: BrowserTab, typed: Str) {
+  open_editor(tab)
+  tab.type(css("textarea"), typed.replace(" / ", "\n"))
+  tab.click("Save")
+}
+
 // Opens the page on a drill that she saved earlier.
 pub fn resume(tab: BrowserTab, saved: Drill) {
   tab.store(:unsent, "drill", json.encode(saved))
