@@ -12,6 +12,13 @@ import ./wording
 // The system that she's being asked about, while the picker is open.
 pub var borrower: System? = none
 
+// Another tab may take that system out of the office meanwhile.
+task forget_unlisted_borrower {
+  run while @borrower is some(system) and not session.office.has(system)
+
+  @borrower = none
+}
+
 pub view Checklist(is_shown: Bool) {
   // It's hidden and not removed, so that she comes back to the place where she left it.
   <div class="leaf" class.mirrored={hand.is_left} hidden={not is_shown}>
@@ -35,7 +42,7 @@ pub view Checklist(is_shown: Bool) {
     </ol>
     <HandSwitch class="hand"/>
   </div>
-  if @borrower is some(borrower) { <Picker system={borrower} on.close={@borrower = none}/> }
+  if @borrower is some(borrower) and session.office.has(borrower) { <Picker system={borrower} on.close={@borrower = none}/> }
 }
 
 view SystemRow(drill: Drill, system: System, on.restore, on.borrow) {

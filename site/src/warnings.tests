@@ -3,12 +3,21 @@ import random
 import test_tabs { BrowserTab, css, open_tab, role }
 import ./drill { Drill }
 import ./sample { Sample }
-import ./thumb { borrow, restore, scores, undo }
+import ./thumb { borrow, restore, save_office, scores, undo }
 import ./wording
 
 with test_tabs
 
-type Step = restore | borrow | undo | new_drill | dismiss | fill_storage | free_storage | reload
+type Step =
+  | restore
+  | borrow
+  | undo
+  | new_drill
+  | edit_office
+  | dismiss
+  | fill_storage
+  | free_storage
+  | reload
 
 fn take_step(tab: BrowserTab, step: Step, system: Sample) {
   has_taps = tab.is_enabled(css(".undo"))
@@ -19,6 +28,11 @@ fn take_step(tab: BrowserTab, step: Step, system: Sample) {
     :new_drill => if has_taps {
       for label in ["Log", "New drill", "Clear it all"] { tab.click(label) }
     }
+    :edit_office => {
+      others = Sample.all[..3].filter(other => other != system).map(other => "{other.label}")
+      save_office(tab, "{system.label} / {others.join(" / ")}")
+      tab.click("Systems")
+    }
     :dismiss => if tab.is_visible("Dismiss") { tab.click("Dismiss") }
     :fill_storage => tab.set_storage_full(true)
     :free_storage => tab.set_storage_full(false)
@@ -26,10 +40,12 @@ fn take_step(tab: BrowserTab, step: Step, system: Sample) {
   }
 }
 
-fn saved_log(tab: BrowserTab) -> List<Text> {
-  text = tab.stored(:unsent, "drill") else return []
+// The systems' names, and then the log.
+fn saved_drill(tab: BrowserTab) -> List<Text> {
+  text = tab.stored(:unsent, "drill") else panic("the walk begins with a tap that's saved")
   saved = json.decode<Drill>(text)
-  saved.entries.reversed().map(entry => wording.tap_name(saved.office, entry.tap))
+  log = saved.entries.reversed().map(entry => wording.tap_name(saved.office, entry.tap))
+  saved.office.labels(saved.office.systems) + log
 }
 
 // It takes a few long walks, since a page is too slow to open for hundreds of short ones.
@@ -39,12 +55,12 @@ test "every section warns her for as long as a reload would change the drill" {
   tab = open_tab("/")
   restore(tab, ["Power"])
   tab.set_storage_full(true)
-  for _ in 0..30 {
-    saved_before = saved_log(tab)
+  for _ in 0..35 {
+    saved_before = saved_drill(tab)
     take_step(tab, Step.all[dice.below(Step.all.size)], Sample.all[dice.below(3)])
     tab.click("Log")
-    is_at_risk = tab.texts(css(".event")) != saved_log(tab)
-    has_just_saved = saved_log(tab) != saved_before
+    is_at_risk = tab.texts(css(".part .name, .event")) != saved_drill(tab)
+    has_just_saved = saved_drill(tab) != saved_before
     for section in ["Log", "Fixes", "Systems"] {
       tab.click(section)
       warnings = tab.texts(role(:alert)).count(text => text.contains("saved"))

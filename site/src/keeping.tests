@@ -1,0 +1,95 @@
+// An edit, while another tab or a full or damaged storage is in play.
+import json
+import test_tabs { BrowserTab, css, open_tab, role, wait }
+import ./drill { Tap }
+import ./helpers { drill_of, restored }
+import ./office_text
+import ./thumb { open_editor, open_picker, restore, save_office, scores, undo }
+
+with test_tabs
+
+fn names(tab: BrowserTab) -> List<Text> { tab.texts(css(".part .name")) }
+
+fn save_unheard(tab: BrowserTab, typed: Str, taps: [Tap]) {
+  newer = drill_of(taps, office: office_text.parse(typed))
+  tab.store(:unsent, "drill", json.encode(newer), is_heard: false)
+}
+
+test "a tap in a tab that missed an edit goes to the system of that name" {
+  tab = open_tab("/")
+  save_unheard(tab, "SAN\nVAULT\nPower: SAN", [])
+  restore(tab, ["Power"])
+  expect scores(tab) == ["1", "0"] and tab.texts(css(".undo small")) == ["Power restored"]
+  save_unheard(tab, "POWER\nSAN", [restored("Power")])
+  undo(tab)
+  expect scores(tab) == ["0", "0"] and tab.is_visible("Took back: POWER restored")
+}
+
+test "a tap for a system that another tab has taken out counts for no other" {
+  tab = open_tab("/")
+  save_unheard(tab, "SAN", [])
+  restore(tab, ["Power"])
+  expect (scores(tab), names(tab)) == (["0", "0"], ["SAN"])
+}
+
+test "an edit neither loses a tap that another tab has made, nor leaves out its system" {
+  tab = open_tab("/")
+  open_editor(tab)
+  save_unheard(tab, "SAN\nPower", [restored("SAN")])
+  tab.type(css("textarea"), "Power")
+  tab.click("Save")
+  expect tab.texts(role(:alert)) == ["SAN has taps in this drill, so it must stay."]
+  tab.type(css("textarea"), "san")
+  tab.click("Save")
+  expect tab.texts(css(".event")) == ["san restored"]
+}
+
+test "a new drill keeps the office that another tab has saved" {
+  tab = open_tab("/")
+  restore(tab, ["Power"])
+  for label in ["Log", "New drill"] { tab.click(label) }
+  save_unheard(tab, "SAN\nPower", [restored("Power")])
+  tab.click("Clear it all")
+  expect (scores(tab), names(tab)) == (["0", "0"], ["SAN", "Power"])
+}
+
+test "the picker follows its system through another tab's edits, and closes if it's taken out" {
+  (first, second) = (open_tab("/"), open_tab("/"))
+  open_picker(first, "Vault")
+  save_office(second, "SAN: VAULT / VAULT")
+  expect first.is_visible("What was borrowed for VAULT?")
+  expect first.texts(css(".at-risk .name")) == ["VAULT", "SAN"]
+  save_office(second, "SAN")
+  expect first.count(css("dialog")) == 0 and first.texts(css(".system h2")) == ["SAN"]
+  save_office(second, "Vault")
+  wait(1s)
+  expect first.count(css("dialog")) == 0
+}
+
+test "an edit that can't be saved is used, with the drill's warning until a save works" {
+  tab = open_tab("/")
+  tab.set_storage_full(true)
+  save_office(tab, "SAN: SAN")
+  tab.click("Cancel")
+  expect tab.count(role(:alert)) == 0
+  save_office(tab, "SAN")
+  expect names(tab) == ["SAN"] and tab.has_text(role(:alert), "This drill isn't being saved.")
+  tab.set_storage_full(false)
+  tab.click("Systems")
+  restore(tab, ["SAN"])
+  expect tab.count(role(:alert)) == 0
+  tab.reload()
+  expect (scores(tab), names(tab)) == (["1", "1"], ["SAN"])
+}
+
+test "if what's saved is damaged while the page is open, her office isn't called new or lost" {
+  tab = open_tab("/")
+  save_office(tab, "SAN")
+  tab.store(:unsent, "drill", "scorched")
+  expect tab.texts(role(:alert))
+    == ["The saved drill couldn't be read. The next tap saves this one."]
+  tab.click("Systems")
+  restore(tab, ["SAN"])
+  tab.reload()
+  expect names(tab) == ["SAN"] and tab.count(role(:alert)) == 0
+}
