@@ -18,6 +18,10 @@ STRUCK_ROWS = """[...document.querySelectorAll('.system h2')]
 FIXES = "[...document.querySelectorAll('.fix h3')].map(fix => fix.textContent)"
 LINE = "document.querySelector('.readiness')?.textContent"
 READY = "Ready to use with no signal."
+HER_SYSTEMS = ["POWER", "Database"] + [f"Système téléphone {n:02}" for n in range(3, 21)]
+HER_OFFICE = "\n".join(
+    f"{name}: {', '.join(HER_SYSTEMS[:place]).lower()}" for place, name in enumerate(HER_SYSTEMS)
+)
 
 
 class AmongTheRacks(unittest.TestCase):
@@ -64,6 +68,18 @@ class AmongTheRacks(unittest.TestCase):
             page.visit(host.url + address)
             page.expect(SCORES, ["2", "1"])
             page.expect(STRUCK_ROWS, ["Database", "Payroll", "Web shop"])
+
+            # Nor has she opened the editor. Her office is the largest that it takes.
+            page.click("[role=tab]:last-of-type")
+            page.click(".leaf-buttons [aria-haspopup]")
+            page.fill("textarea", HER_OFFICE)
+            page.click(".save")
+            page.expect(STRUCK_ROWS, HER_SYSTEMS[1:])
+
+        with Chromium(phone) as page:
+            page.visit(host.url + address)
+            page.expect(SCORES, ["2", "1"])
+            page.expect(STRUCK_ROWS, HER_SYSTEMS[1:])
 
 
 if __name__ == "__main__":

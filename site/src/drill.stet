@@ -107,7 +107,7 @@ pub fn Drill.after_edit(self, edited: Office) -> Drill fails Refusal {
     }
   }
 
-  Drill { office: edited, entries: @entries }
+  Drill { office: edited, entries: copy @entries }
 }
 
 pub proof fn restoring_twice_is_restoring_once(

@@ -1,7 +1,7 @@
 // The scorecard as she would keep it on paper, to compare the page with. It calls none of the
-// page's rules, and has its own copy of the wiring, which every claim takes on trust.
+// page's rules, and has its own copy of the sample's wiring, which every claim takes on trust.
 import ./drill { Item, Tap }
-import ./office { System }
+import ./office { Listing, System }
 import ./sample { Sample }
 
 table lost_in_sample(system: Sample) -> List<Sample> {
@@ -32,6 +32,24 @@ pub fn sample_plan() -> Plan {
     labels: Map.of(Sample.all, it => (it.system(), "{it.label}")),
     losses: Map.of(Sample.all, it => (it.system(), lost_in_sample(it).map(lost => lost.system()))),
   }
+}
+
+// For any other office, it spreads each loss along the wires until nothing more is lost.
+pub fn plan_of(listings: [Listing]) -> Plan {
+  systems = listings.map(listing => listing.system)
+  losses = Map.of(systems, first => {
+    var lost = Set.of([first]), size_before = 0
+    while lost.size > size_before {
+      size_before = lost.size
+      for listing in reverse listings {
+        if listing.needs.any(need => lost.has(need)) { lost.add(listing.system) }
+      }
+    }
+
+    (first, systems.filter(system => lost.has(system)))
+  })
+
+  Plan { systems, labels: Map.of(listings, it => (it.system, it.label)), losses }
 }
 
 pub fn Plan.label(self, system: System) -> Text { @labels.get(system) else panic("it's listed") }

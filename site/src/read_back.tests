@@ -1,12 +1,17 @@
 // No claim says what a view draws, so these read the whole page back, and compare it with paper.
 import json
+import random
 import test_tabs { BrowserTab, css, open_tab }
 import ./drill { Item, Tap }
-import ./helpers { Pick, Place, borrowed, drill_of, restore_all_but, restored, taps_of }
-import ./office { System }
+import ./helpers {
+  Pick, Place, borrowed, drill_of, office_of, random_office, restore_all, restore_all_but, restored,
+  taps_of,
+}
+import ./office { Listing, Office, System }
+import ./office_text
 import ./paper { Line, Plan }
 import ./sample { Sample }
-import ./thumb { borrow, restore, scores, undo }
+import ./thumb { borrow, restore, resume, scores, undo }
 
 with test_tabs
 
@@ -121,6 +126,54 @@ test "any drill is shown as it is on paper, before an undo and after it" (
   undo(tab)
   expect_fixes(tab, plan, taps[..taps.size - 1])
   expect_systems(tab, plan, taps[..taps.size - 1])
+}
+
+// The same names in another order, with other wires.
+fn rewired(office: Office, seed: u32) -> Office {
+  var dice = random.new(seed), names = office.labels(office.systems)
+  dice.shuffle(edit names)
+  lines = List.filled_by(names.size, place => {
+    needs = names[..place].filter(_ => dice.below(place + 1) < 2)
+    Listing(names[place], needs.map(need => System(need)))
+  })
+
+  Office.arranged(lines) else panic("it has no loop")
+}
+
+test "a drill in any office is shown as it is on paper, before an edit, after it and after an undo" {
+  set_time_limit(120s)
+  seed = u32(each(0..12))
+  var dice = random.new(seed)
+  office = random_office(seed)
+  picks = List.filled_by(1 + dice.below(6), _ => {
+    Pick.borrowed(dice.below(20), Item.all[dice.below(4)])
+  })
+
+  taps = restore_all_but([dice.below(20)], office: office) + taps_of(picks, office: office)
+  tab = open_tab("/")
+  resume(tab, drill_of(taps, office: office))
+  expect_systems(tab, paper.plan_of(office.listings), taps)
+  expect_fixes(tab, paper.plan_of(office.listings), taps)
+
+  edited = rewired(office, seed)
+  plan = paper.plan_of(edited.listings)
+  thumb.save_office(tab, office_text.text_of(edited))
+  expect_systems(tab, plan, taps)
+  expect_fixes(tab, plan, taps)
+  undo(tab)
+  expect_systems(tab, plan, taps[..taps.size - 1])
+}
+
+test "the largest drill is shown as it is on paper: every wire, and all 80 fixes" {
+  set_time_limit(120s)
+  office = office_of(:fully_wired)
+  borrowings = office.systems.flat_map(system => Item.all.map(item => Tap.borrowed(system, item)))
+  taps = restore_all(office: office) + borrowings
+  tab = open_tab("/")
+  resume(tab, drill_of(taps, office: office))
+  expect_systems(tab, paper.plan_of(office.listings), taps)
+  expect_fixes(tab, paper.plan_of(office.listings), taps)
+  expect tab.texts(css(".fix-count")) == ["80"]
 }
 
 test "every button makes its own tap, up to a list of all 48 fixes" {

@@ -64,6 +64,12 @@ class Chromium:
         self.expect(f"{element} != null", True)
         self.evaluate(f"{element}.click()")
 
+    def fill(self, selector, text):
+        element = f"document.querySelector({json.dumps(selector)})"
+        self.expect(f"{element} != null", True)
+        self.evaluate(f"{element}.focus(), {element}.select()")
+        self.call("Input.insertText", text=text)
+
     def let_time_pass(self, milliseconds):
         """Waits on the page's own clock, so that its shorter timers have run however slow it is."""
         self.evaluate(f"new Promise(done => setTimeout(() => setTimeout(done, {milliseconds})))")
