@@ -22,6 +22,13 @@ pub spec fn has_taps(drill: Drill, system: System) -> Bool {
 pub spec fn depends_on(office: Office, system: System, base: System) -> Bool {
   decreases office.systems.find(system) else 0
 
+  // Wires only come from systems that are listed earlier.
+  claim if result and system != base {
+    office.systems.find(base) is some(from)
+      and office.systems.find(system) is some(to)
+      and from < to
+  }
+
   place = office.systems.find(system) else return false
   system == base or any need in office.listings[place].needs { depends_on(office, need, base) }
 }

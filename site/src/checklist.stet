@@ -42,7 +42,9 @@ pub view Checklist(is_shown: Bool) {
     </ol>
     <HandSwitch class="hand"/>
   </div>
-  if @borrower is some(borrower) and session.office.has(borrower) { <Picker system={borrower} on.close={@borrower = none}/> }
+  if @borrower is some(borrower) and session.office.has(borrower) {
+    <Picker system={borrower} on.close={@borrower = none}/>
+  }
 }
 
 view SystemRow(drill: Drill, system: System, on.restore, on.borrow) {

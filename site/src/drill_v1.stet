@@ -12,7 +12,7 @@ pub type DrillV1 { entries: List<EntryV1> }
 pub DrillV1 is Json
 
 pub fn DrillV1.replayed(self) -> Drill {
-  var replay = Drill(sample_office())
+  var replay = Drill(sample_office)
   for entry in @entries {
     tap: Tap = match entry.tap {
       :restored(named) => :restored(named.system())

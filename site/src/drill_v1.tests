@@ -22,7 +22,7 @@ test "a drill that the last release saved opens in the sample office, with no wa
 
 test "every old tap keeps its system, its kind and its time" (older: DrillV1) {
   opened = json.decode<Drill>(json.encode(older))
-  expect opened.office == sample_office() and opened.entries.size == older.entries.size
+  expect opened.office == sample_office and opened.entries.size == older.entries.size
   for place, entry in older.entries {
     name = match entry.tap {
       :restored(named) => "{named.label} restored"

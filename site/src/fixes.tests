@@ -4,7 +4,7 @@ import ./score
 
 fn ranking(taps: [Tap]) -> List<Text> {
   ranked(drill_of(taps))
-    .map(fix => "{fix.system.name_key} {fix.item.name} {fix.damage(sample_office())}")
+    .map(fix => "{fix.system.name_key} {fix.item.name} {fix.damage(sample_office)}")
 }
 
 expect ranking(restore_all()) == []

@@ -20,7 +20,7 @@ pub view OfficeEditor(on.close) {
   }
 
   fn fill_with_sample() {
-    @typed = text_of(sample_office())
+    @typed = text_of(sample_office)
     @refusal = none
   }
 

@@ -5,7 +5,7 @@ import ./brief {
 }
 import ./drill { Drill }
 import ./fixes { Fix }
-import ./office { Office, System }
+import ./office { Office, System, a_foundation_loses_more }
 import ./score
 import ./spares { spare_name }
 import ./wording { in_words, joined_by_and }
@@ -217,11 +217,15 @@ proof fn last_fix_of_a_restored_system_adds(drill: Drill, place: Int) {
 
   if not is_last or not is_restored { return }
 
+  prove ranked.has(ranked[place]) and drill.office.has(own)
+
   // What a system relies on does more damage than it does, so those fixes are all above.
   prove every fix: Fix {
     if fix.system != own and depends_on(drill.office, own, fix.system) {
       damage_of(drill.office, fix) > damage_of(drill.office, ranked[place])
     }
+  } by {
+    a_foundation_loses_more(drill.office, own, fix.system)
   }
 
   prove every later in place + 1..ranked.size {

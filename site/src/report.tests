@@ -3,7 +3,7 @@ import ./helpers { borrowed, drill_of, restore_all, restored }
 import ./sample { sample_office }
 
 test "a clean drill has a short report" {
-  expect Report(drill_of(restore_all())).to_plain_text(sample_office(), "May 4") == """
+  expect Report(drill_of(restore_all())).to_plain_text(sample_office, "May 4") == """
     Restore drill, May 4
     12 of 12 systems running, and 12 would really have come back. Nothing was borrowed.
     """
@@ -14,7 +14,7 @@ test "a report has each fix in order, and what was never restored" {
     borrowed("Email", :document), borrowed("Database", :password), borrowed("Email", :document),
   ]
   taps = restore_all().filter(tap => tap != restored("Payroll")) + borrowings
-  expect Report(drill_of(taps)).to_plain_text(sample_office(), "May 4") == """
+  expect Report(drill_of(taps)).to_plain_text(sample_office, "May 4") == """
     Restore drill, May 4
     11 of 12 systems running, and 7 would really have come back. The team borrowed 3 times.
 

@@ -36,9 +36,7 @@ table needs(system: Sample) -> List<Sample> {
   :web_shop  => [:database]
 }
 
-pub fn sample_office() -> Office {
-  Office.arranged(Sample.all.map(listing)) else panic("it has no loop")
-}
+pub const sample_office = Office.arranged(Sample.all.map(listing)) else panic("it has no loop")
 
 fn listing(system: Sample) -> Listing {
   Listing(system.label, needs(system).map(need => need.system()))

@@ -26,7 +26,8 @@ pub fn culprits(drill: Drill, system: System) -> List<System> {
     other => depends_on(drill.office, system, other) and was_borrowed_for(drill, other)
   )
 
-  drill.office.foundations(system).filter(other => drill.has_borrowed(other))
+  bases = drill.office.foundations(system)
+  drill.office.systems.filter(other => bases.has(other) and drill.has_borrowed(other))
 }
 
 // The systems that have to be restored before this one can count, which may include itself.
@@ -35,7 +36,8 @@ pub fn awaited(drill: Drill, system: System) -> List<System> {
     other => depends_on(drill.office, system, other) and not was_restored(drill, other)
   )
 
-  drill.office.foundations(system).filter(other => not drill.is_restored(other))
+  bases = drill.office.foundations(system)
+  drill.office.systems.filter(other => bases.has(other) and not drill.is_restored(other))
 }
 
 // The rows and the diagram are drawn from this. They strike out a system that's borrowed or struck.
@@ -62,6 +64,10 @@ pub fn real(drill: Drill) -> Int {
   claim result == drill.office.systems.count(system => is_really_back(drill, system))
   claim result <= running(drill)
 
+  prove every system in drill.office.systems {
+    if is_really_back(drill, system) { was_restored(drill, system) }
+  }
+
   drill.office.systems.count(system => is_real(drill, system))
 }
 
@@ -73,6 +79,15 @@ pub proof fn counts_only_on_clean_foundations(drill: Drill, system: System) {
   spec is_honest = was_restored(drill, system) and not was_borrowed_for(drill, system)
   spec needs_are_real = every need in drill.office.needs(system) { is_real(drill, need) }
   claim is_real(drill, system) == (is_honest and needs_are_real)
+
+  spec needs = drill.office.needs(system)
+  prove every base in drill.office.systems {
+    depends_on(drill.office, system, base)
+      == (system == base or any need in needs { depends_on(drill.office, need, base) })
+  }
+
+  prove is_really_back(drill, system)
+    == (is_honest and every need in needs { is_really_back(drill, need) })
 }
 
 // The real score at the top is the number of rows that say "Really back".

@@ -34,8 +34,8 @@ test "the scores match a tally that's kept by hand" (skipped: List<Place>, extra
     }
   }
 
-  for system in sample_office().systems {
-    is_supported = sample_office().needs(system).all(need => back.has(need))
+  for system in sample_office.systems {
+    is_supported = sample_office.needs(system).all(need => back.has(need))
     if is_supported and up.has(system) and not cheated.has(system) { back.add(system) }
   }
 

@@ -14,7 +14,7 @@ const reading_time = 5s
 // A phone may kill its browser at any moment, and this area survives that.
 live store = storage.slot(
   "drill",
-  Drill(sample_office()),
+  Drill(sample_office),
   area: :unsent,
   shows_notice: false,
   on.outside_change: @taken_back = none,

@@ -8,7 +8,7 @@ import ./session
 pub view Warnings() {
   if session.is_unsaved {
     <p role="alert">"This drill isn't being saved. Copy the fixes before you leave the page."</p>
-  } else if session.is_unreadable and session.current == Drill(sample_office()) {
+  } else if session.is_unreadable and session.current == Drill(sample_office) {
     <p role="alert">"The saved drill couldn't be read, so this is a new one."</p>
   } else if session.is_unreadable {
     <p role="alert">"The saved drill couldn't be read. The next tap saves this one."</p>

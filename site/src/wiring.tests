@@ -80,8 +80,8 @@ fn expect_well_drawn(office: Office) {
 }
 
 test "the sample fills the sheet, with just one crossing, and a dot wherever a wire branches" {
-  expect_well_drawn(sample_office())
-  layout = Layout(sample_office())
+  expect_well_drawn(sample_office)
+  layout = Layout(sample_office)
   expect (layout.width, layout.height) == (sheet_width, sheet_height)
   expect (layout.wires.size, crossings(layout)) == (15, 1)
   dots = layout.wires.flat_map(wire => wire.junctions.map(dot => (dot.x, dot.y)))
