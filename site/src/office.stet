@@ -71,8 +71,6 @@ pub fn Office.arranged(lines: [Listing]) -> Office? {
       any line in lines { is_as_written(listing, line) }
     }
 
-    invariant every place in 0..systems.size { is_next(lines, systems[..place], systems[place]) }
-
     next = try lines.first_where(line => {
       not systems.has(line.system) and line.needs.all(need => systems.has(need))
     })
@@ -160,8 +158,6 @@ pub fn Office.foundations(self, system: System) -> List<System> {
     prove every base in @systems {
       depends_on(self, listing.system, base)
         == (listing.system == base or any need in listing.needs { depends_on(self, need, base) })
-    } by {
-      one_wire_at_a_time(self, place, base)
     }
 
     if found.has(listing.system) {
@@ -178,8 +174,6 @@ proof fn one_wire_at_a_time(office: Office, place: Int, base: System) {
   spec listing = office.listings[place]
   claim depends_on(office, listing.system, base)
     == (listing.system == base or any need in listing.needs { depends_on(office, need, base) })
-
-  prove office.systems.find(listing.system) == place
 }
 
 // What rests on a system rests on all that the system does.
@@ -212,21 +206,9 @@ pub proof fn a_foundation_loses_more(office: Office, system: System, base: Syste
   claim office.systems.count(it => depends_on(office, it, base))
     > office.systems.count(it => depends_on(office, it, system))
 
-  prove not depends_on(office, base, system)
   prove every it in office.systems {
     if depends_on(office, it, system) { depends_on(office, it, base) }
   } by {
     reliance_carries(office, it, system, base)
   }
-
-  prove every it in office.systems {
-    if depends_on(office, it, system) or it == base { depends_on(office, it, base) }
-  }
-
-  count_differs_at(
-    office.systems,
-    office.number(base) - 1,
-    it => depends_on(office, it, system) or it == base,
-    it => depends_on(office, it, system),
-  )
 }

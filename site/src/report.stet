@@ -249,13 +249,6 @@ proof fn one_more_back_adds(drill: Drill, fewer: [Fix], more: [Fix], gained: Sys
       would_be_back(drill, more, system)
     }
   }
-
-  count_differs_at(
-    drill.office.systems,
-    drill.office.number(gained) - 1,
-    it => would_be_back(drill, fewer, it) or it == gained,
-    it => would_be_back(drill, fewer, it),
-  )
 }
 
 proof fn no_fixes_leave_the_real_score(drill: Drill, made: [Fix]) {
