@@ -2,7 +2,7 @@
 import test_tabs { BrowserTab, css, open_tab, wait }
 import ./copier { Copier }
 import ./helpers { LockedClipboard }
-import ./thumb { borrow, cancel_picker, open_picker, restore, scores }
+import ./thumb { borrow, cancel_picker, is_within, open_picker, restore, scores }
 
 with test_tabs
 with Copier = LockedClipboard {}
@@ -90,11 +90,13 @@ test "the editor fits, holds its buttons still, and is safe from a double tap on
   expect not buttons.any(button => button.overlaps(opener))
   expect (tab.bounding_box("Save").x < tab.bounding_box("Cancel").x) == is_left_handed
 
-  tab.paste(css("textarea"), "\nSAN: {"no such thing ".repeat(50)}")
+  tab.paste(css("textarea"), "{"\n".repeat(30)}SAN: {"no such thing ".repeat(50)}")
   tab.click("Save")
   expect tab.has_text(css(".refusal"), "no such thing no such thing")
   expect_all_in_sight(tab, height)
   expect tab.bounding_boxes(css("dialog button")) == buttons
+  expect is_within(tab.bounding_box(css(".text-box > *")), tab.bounding_box(css(".text-box")))
+  expect not tab.overflows_horizontally(css("dialog"))
   expect_harmless_behind(tab, "Cancel")
   tab.click("Edit systems")
   expect_harmless_behind(tab, "Save")
@@ -124,7 +126,7 @@ test "a double tap on Save or Cancel, quick or slow, neither scores nor undoes" 
   }
 }
 
-test "a tap outside the editor keeps her text, and Escape cancels" {
+test "a tap outside the editor keeps her text, and Escape cancels only once she has left the box" {
   tab = open_tab("/")
   tab.resize(390, 760)
   for label in ["Log", "Edit systems"] { tab.click(label) }
@@ -132,7 +134,9 @@ test "a tap outside the editor keeps her text, and Escape cancels" {
   tab.point_at(css("dialog"), 195, 540)
   tab.pointer_down()
   tab.pointer_up()
-  expect tab.value(css("textarea")) == "SAN"
+  tab.press_in(css("textarea"), "escape")
+  tab.press("tab")
+  expect tab.value(css("textarea")) == "SAN" and tab.is_focused("Use the sample office")
   tab.press("escape")
   expect tab.count(css("dialog")) == 0 and tab.count(css(".part")) == 12
 }

@@ -15,16 +15,15 @@
 .editor > * { margin: 0 }
 label { display: block; font-size: 0.8rem; font-weight: 400; line-height: 1.3 }
 
-/* A phone zooms in on a field whose letters are any smaller. */
-textarea {
+.text-box {
+  --code-min-height: calc(100cqh - 2px);
+  --code-max-height: calc(100cqh - 2px);
   flex: 1;
-  min-height: 0;
-  max-height: none;
-  font-size: 1rem;
-  line-height: 1.3;
-  field-sizing: fixed;
-  resize: none;
+  container-type: size;
 }
+
+/* A phone zooms in on a field whose letters are any smaller. */
+.text-box :global(*) { font-size: 1rem }
 
 .refusal {
   flex: none;

@@ -1,4 +1,5 @@
 // The box in which she types her own office.
+import extra/code_view
 import widgets/dialog
 import ./hand
 import ./office_text { text_of }
@@ -30,13 +31,11 @@ pub view OfficeEditor(on.close) {
       "One system to a line, then a colon and what it needs, as in "
       <b>"Hosts: SAN, Core switch"</b>
     </label>
-    <textarea
-      id="office-text"
-      autocapitalize="off"
-      autocorrect="off"
-      spellcheck="false"
-      value={edit @typed}
-    ></textarea>
+    // Its lines are numbered, since a refusal names one. Escape and then Tab is how a keyboard
+    // leaves this field, so here Escape mustn't cancel.
+    <div class="text-box" on.keydown.escape={event.prevent_default()}>
+      <code_view.CodeField id="office-text" value={edit @typed}/>
+    </div>
     if @refusal is some(refusal) { <p class="refusal" role="alert">{refusal.sentence()}</p> }
     <div class="answers" class.mirrored={hand.is_left}>
       <button class="ghost sample" on.click={fill_with_sample()}>"Use the sample office"</button>
