@@ -23,6 +23,16 @@ pub fn Tap.system(self) -> System {
   }
 }
 
+fn Tap.moved_to(self, system: System) -> Tap {
+  match self {
+    :restored(_) => :restored(system)
+    :borrowed(_, item) => :borrowed(system, item)
+  }
+}
+
+// A line of the Log as she saw it. Its place counts from the oldest, so later taps don't move it.
+pub data LogLine { place: Int, entry: Entry }
+
 pub type Drill { pub readonly office: Office, pub readonly entries: List<Entry> }
   // Every tap is for a system in the office.
   // allow(slow-guard): an office has at most 20 systems.
@@ -93,6 +103,43 @@ pub fn Drill.after_undo(self, named: Tap) -> Drill {
   Drill { ..copy self, entries: @entries[..@entries.size - 1] }
 }
 
+// It may not, if another tab has saved since the line was drawn.
+pub fn Drill.has_line(self, line: LogLine) -> Bool { @entries.get(line.place) == line.entry }
+
+// Whether moving the tap there would give that system a second Restored.
+pub fn Drill.would_restore_twice(self, tap: Tap, system: System) -> Bool {
+  claim result == (tap is :restored(own) and own != system and was_restored(self, system))
+
+  tap is :restored(own) and own != system and @is_restored(system)
+}
+
+// Gives the line's tap to another system. It does nothing if that would restore the system twice,
+// or if another tab has changed the line or taken the system out.
+pub fn Drill.after_correction(self, line: LogLine, system: System) -> Drill {
+  spec is_as_seen = 0 <= line.place < @entries.size and @entries[line.place] == line.entry
+  spec is_repeat = line.entry.tap is :restored(_) and was_restored(self, system)
+  claim if is_as_seen and @office.systems.has(system) and not is_repeat {
+    match line.entry.tap {
+      :restored(_) => result.entries[line.place].tap == :restored(system)
+      :borrowed(_, item) => result.entries[line.place].tap == :borrowed(system, item)
+    }
+  } else {
+    result == self
+  }
+
+  // It changes no other tap, and no tap's time.
+  claim result.office == @office and result.entries.size == @entries.size
+  claim every place, entry in @entries {
+    result.entries[place].at == entry.at and (place == line.place or result.entries[place] == entry)
+  }
+
+  if not @has_line(line) or not @office.has(system) { return self }
+  if @would_restore_twice(line.entry.tap, system) { return self }
+  var entries = copy @entries
+  entries[line.place].tap = line.entry.tap.moved_to(system)
+  Drill { ..copy self, entries }
+}
+
 // A tap knows its system by name, so the taps carry over just as they are.
 pub fn Drill.after_edit(self, edited: Office) -> Drill fails Refusal {
   spec left_out =
@@ -132,4 +179,17 @@ pub proof fn undo_takes_back_the_tap_that_it_names(drill: Drill, named: Tap, tap
   spec taken_back = if tap == named and drill.last_tap() == tap { 1 } else { 0 }
   claim drill.after_undo(named).times(tap) == drill.times(tap) - taken_back
   claim (drill.last_tap() is none) == drill.entries.is_empty()
+}
+
+// The harm would be a slip in the sheet that she can't put right, since Undo doesn't take it back.
+pub proof fn a_correction_can_be_corrected_back(before: Drill, line: LogLine, system: System) {
+  require before.has_line(line)
+
+  spec after = before.after_correction(line, system)
+  spec corrected = LogLine { place: line.place, entry: after.entries[line.place] }
+  claim after.after_correction(corrected, line.entry.tap.system()) == before
+}
+
+pub proof fn choosing_its_own_system_changes_nothing(drill: Drill, line: LogLine) {
+  claim drill.after_correction(line, line.entry.tap.system()) == drill
 }

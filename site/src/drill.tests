@@ -42,3 +42,30 @@ test "an edit may not leave out a system that has taps, and names the first in t
   expect drill.after_edit(parse("power\nvault")) fails Refusal.has_taps("Email")
   expect drill.after_edit(parse("EMAIL\npower: email\nvault")).entries == drill.entries
 }
+
+fn line_at(drill: Drill, place: Int) -> LogLine { LogLine { place, entry: drill.entries[place] } }
+
+test "a correction moves just the tap on its line, even among taps that are alike" {
+  key = borrowed("Vault", :key)
+  drill = drill_of([key, restored("Power"), key, key])
+  expect drill.after_correction(line_at(drill, 2), System("Power"))
+    == drill_of([key, restored("Power"), borrowed("Power", :key), key])
+  expect drill.after_correction(line_at(drill, 1), System("Vault"))
+    == drill_of([key, restored("Vault"), key, key])
+}
+
+test "a Restored can't go to a system that has one, whether that's earlier or later" {
+  drill = drill_of([restored("Power"), restored("Phones"), restored("Vault")])
+  expect drill.after_correction(line_at(drill, 1), System(each("Power", "Phones", "Vault")))
+    == drill
+}
+
+test "a correction does nothing if its line has changed or gone, or its system isn't listed" {
+  drill = drill_of([borrowed("Vault", :key)])
+  line = line_at(drill, 0)
+  expect drill.after_correction(line, System("Tape")) == drill
+  tapped_again = drill_of([]).after_tap(line.entry.tap, line.entry.at + 1s)
+  for newer in [drill_of([]), drill_of([borrowed("Email", :key)]), tapped_again] {
+    expect newer.after_correction(line, System("Power")) == newer
+  }
+}

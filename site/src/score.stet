@@ -1,6 +1,6 @@
 // The two scores, and where each system stands in them.
 import ./brief { depends_on, is_really_back, is_struck_out, was_borrowed_for, was_restored }
-import ./drill { Drill, Item, Tap }
+import ./drill { Drill, Item, LogLine, Tap }
 import ./office { System }
 
 pub type Standing =
@@ -177,4 +177,9 @@ pub proof fn restoring_counts_once(before: Drill, system: System, at: Moment) {
     it => after.is_restored(it),
     it => before.is_restored(it),
   )
+}
+
+// A correction can't win or lose a running system, as it would if two Restored taps became one.
+pub proof fn a_correction_keeps_the_number_running(before: Drill, line: LogLine, system: System) {
+  claim running(before.after_correction(line, system)) == running(before)
 }
