@@ -5,17 +5,6 @@
   border-top: 4px solid var(--bad);
 }
 
-/* The scores stay easy to read behind the sheet. */
-.picker::backdrop {
-  background: linear-gradient(transparent 30%, rgb(0 0 0 / 55%) 65%);
-  backdrop-filter: none;
-}
-
-.closing, .closing::backdrop {
-  opacity: 0;
-  transition: opacity 250ms ease-in;
-}
-
 h2 {
   margin: 0;
   font-size: 1.1rem;
@@ -59,13 +48,6 @@ h2 {
   width: 100%;
   min-height: 3rem;
   margin: 0.6rem 0 0;
-}
-
-@media (min-width: 35rem) and (orientation: landscape) {
-  /* A sheet makes itself as wide as the window, where it would hide the scores. */
-  .picker { width: clamp(20rem, 42%, 32rem) !important; margin-inline: auto 0 !important }
-  .picker.mirrored { margin-inline: 0 auto !important }
-  .picker::backdrop { background: rgb(0 0 0 / 15%) }
 }
 
 @media (max-height: 38rem) {

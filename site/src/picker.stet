@@ -1,45 +1,24 @@
 // The sheet that asks what was borrowed.
 import icons { Icon }
-import widgets/dialog
 import ./drill { Item }
-import ./hand
 import ./office { System }
 import ./session
 import ./spares { spare_name }
+import ./thumb_sheet { ThumbSheet, pauses }
 import ./wording
 
-// The sheet opens and closes right under the thumb. It pauses at both ends, so that the second half
-// of a double tap can't choose something by accident, or land on a button behind it.
-const pause = 300ms
-
 pub view Picker(system: System, on.close) {
-  var is_listening = false
+  live sheet = pauses(on.close: on.close())
   var chosen: Item? = none
 
-  task settle {
-    await sleep(pause)
-    @is_listening = true
+  fn choose(item: Item) {
+    if not @sheet.is_listening { return }
+    @chosen = item
+    session.record(:borrowed(system, item))
+    @sheet.close()
   }
 
-  // To cancel, answer with none.
-  action answer(choice: Item?) {
-    skip if running
-
-    if not @is_listening { return }
-    @chosen = choice
-    if choice is some(item) { session.record(:borrowed(system, item)) }
-    await sleep(pause)
-    await on.close()
-  }
-
-  <dialog.Sheet
-    side={:bottom}
-    class="picker"
-    class.mirrored={hand.is_left}
-    class.closing={answer.running}
-    aria-labelledby="question"
-    on.close={answer(none)}
-  >
+  <ThumbSheet sheet={@sheet} class="picker" aria-labelledby="question">
     <h2 id="question" class="caps">"What was borrowed for {session.office.label(system)}?"</h2>
     <p class="stakes">{wording.stakes(session.office, system)}</p>
     <div class="choices">
@@ -48,7 +27,7 @@ pub view Picker(system: System, on.close) {
           class="push"
           class.latched={@chosen == item}
           aria-label={item.label}
-          on.click={answer(item)}
+          on.click={choose(item)}
         >
           <ItemIcon item={item}/>
           <b class="caps">{item.label}</b>
@@ -56,8 +35,8 @@ pub view Picker(system: System, on.close) {
         </button>
       }
     </div>
-    <button class="ghost" on.click={answer(none)}>"Cancel"</button>
-  </dialog.Sheet>
+    <button class="ghost" on.click={@sheet.close()}>"Cancel"</button>
+  </ThumbSheet>
 }
 
 pub view ItemIcon(item: Item) {
