@@ -4,6 +4,7 @@ import widgets/tabs
 import widgets/toasts
 import ./checklist { Checklist }
 import ./copier { BrowserCopier, Copier }
+import ./corrector
 import ./diagram { Diagram }
 import ./dock { Dock, Section }
 import ./fix_list { FixList }
@@ -27,6 +28,7 @@ claim before session.erase() { dialog.confirm returned true }
 claim never uses Storage.set except [
   session.record,
   session.undo,
+  session.correct,
   session.save_office,
   session.erase,
   hand.choose,
@@ -34,6 +36,7 @@ claim never uses Storage.set except [
 ]
 
 claim never uses session.undo except [dock.UndoButton]
+claim never uses session.correct except [corrector.Corrector]
 
 with Copier = BrowserCopier {}
 with OfflineCopy = BrowserOfflineCopy {}

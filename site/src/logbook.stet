@@ -1,7 +1,9 @@
-// Every tap with its time, the newest first, and the ways to edit the office and start again.
+// Every tap with its time, the newest first, and the ways to correct a tap, edit the office and
+// start again.
 import icons { Icon }
 import locale
-import ./drill { Entry }
+import ./corrector { Corrector }
+import ./drill { Entry, LogLine }
 import ./office_editor { OfficeEditor }
 import ./picker { ItemIcon }
 import ./readiness { Readiness }
@@ -10,6 +12,7 @@ import ./wording
 
 pub view Logbook() {
   var is_editing = false
+  var correcting: LogLine? = none
 
   <div class="leaf prose">
     <h2 class="caps">"Service log"</h2>
@@ -17,9 +20,13 @@ pub view Logbook() {
     if session.current.entries.is_empty() {
       <p>"Scoring begins under " <b>"Systems"</b> "."</p>
       <p>"Each tap will be listed here with its time. The log stays on this device."</p>
+    } else {
+      <p>"Tap a line to correct its system."</p>
     }
     <ol>
-      for place, entry in session.current.entries.reversed() key place { <LogEntry entry={entry}/> }
+      for place, entry in reverse session.current.entries key place {
+        <LogEntry entry={entry} on.open={@correcting = LogLine { place, entry }}/>
+      }
     </ol>
   </div>
 
@@ -37,15 +44,18 @@ pub view Logbook() {
     </button>
   </div>
   if @is_editing { <OfficeEditor on.close={@is_editing = false}/> }
+  if @correcting is some(line) { <Corrector line={line} on.close={@correcting = none}/> }
 }
 
-view LogEntry(entry: Entry) {
+view LogEntry(entry: Entry, on.open) {
   <li class={if entry.tap is :restored(_) { "restored" } else { "borrowed" }}>
-    match entry.tap {
-      :restored(_) => <Icon name={icons.check}/>
-      :borrowed(_, item) => <ItemIcon item={item}/>
-    }
-    <span class="event">{wording.tap_name(session.office, entry.tap)}</span>
-    <time>{locale.moment_time(entry.at)}</time>
+    <button class="line" aria-haspopup="dialog" on.click={on.open()}>
+      match entry.tap {
+        :restored(_) => <Icon name={icons.check}/>
+        :borrowed(_, item) => <ItemIcon item={item}/>
+      }
+      <span class="event">{wording.tap_name(session.office, entry.tap)}</span>
+      <time>{locale.moment_time(entry.at)}</time>
+    </button>
   </li>
 }

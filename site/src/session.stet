@@ -1,8 +1,9 @@
-// The drill that's under way, with its office. It's saved at each tap and each edit, and only this
-// file can change it.
+// The drill that's under way, with its office. It's saved at each tap, correction and edit, and
+// only this file can change it.
 import storage
 import widgets/dialog
-import ./drill { Drill, Tap }
+import ./drill { Drill, LogLine, Tap }
+import ./office { System }
 import ./office_text
 import ./refusal { Refusal }
 import ./sample { sample_office }
@@ -69,6 +70,19 @@ action announce(undone: Text) {
   @taken_back = undone
   await sleep(reading_time)
   @taken_back = none
+}
+
+pub fn correct(line: LogLine, system: System) {
+  // Even a save that changes nothing could raise a warning.
+  if system == line.entry.tap.system() { return }
+  has_corrected = @store.change(it => {
+    corrected = it.after_correction(line, system)
+    has_changed = corrected != it
+    it = corrected
+    has_changed
+  })
+
+  if has_corrected { @taken_back = none }
 }
 
 // It's judged against the newest saved drill, which may have taps that this tab hasn't heard of.

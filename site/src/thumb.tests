@@ -33,6 +33,27 @@ pub fn cancel_picker(tab: BrowserTab) {
   wait(500ms)
 }
 
+// The Log's lines count from 1, at the top.
+pub fn log_line(number: Int) -> Text { css("li:nth-child({number}) > .line") }
+
+pub fn choice(label: Str) -> Text { css(".corrector b", text: label) }
+
+pub fn open_line(tab: BrowserTab, number: Int) {
+  tab.click("Log")
+  tab.click(log_line(number))
+  wait(500ms)
+}
+
+pub fn choose(tab: BrowserTab, label: Str) {
+  tab.click(choice(label))
+  wait(500ms)
+}
+
+pub fn correct(tab: BrowserTab, number: Int, label: Str) {
+  open_line(tab, number)
+  choose(tab, label)
+}
+
 pub fn open_editor(tab: BrowserTab) {
   for label in ["Log", "Edit systems"] { tab.click(label) }
 }

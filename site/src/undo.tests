@@ -76,7 +76,14 @@ test "the longest words are in sight in each section, and cover or move no butto
   )
   for section in ["Systems", "Fixes", "Log"] {
     tab.click(section)
-    buttons = tab.bounding_boxes(css("button"))
+    var buttons = tab.bounding_boxes(css("button"))
+
+    // Each line of the Log is a button, and Undo leaves one fewer.
+    if section == "Log" {
+      lowest = tab.bounding_box(css("li:last-child > .line"))
+      buttons.retain(button => button != lowest)
+    }
+
     undo(tab)
     wait(1s)
     words = tab.bounding_box(css(".took-back"))
