@@ -1,15 +1,21 @@
+/* It stops below the scores and above the dock, so that however late a second tap comes, it can't
+   land on Undo or leave the Log. */
 .corrector {
   display: grid;
   grid-template-rows: auto minmax(0, 1fr) auto;
   gap: 0;
+  max-height: min(100dvh - 12rem, 28rem) !important;
+  margin-bottom: 5.5rem !important;
   padding: 0.6rem 0.75rem 0.3rem;
-  border-top: 4px solid var(--ink);
+  border-block: 4px solid var(--ink);
+  border-radius: var(--radius);
 }
 
-header { margin: 0 0 0.4rem; overflow-wrap: anywhere }
+header { display: block; margin: 0 0 0.3rem; overflow-wrap: anywhere }
 p { margin: 0; font-size: 0.9rem; font-weight: 600; line-height: 1.2 }
 h2 { margin: 0; font-size: 1.1rem; letter-spacing: 0 }
 
+/* Its foot has a shadow while there's more below, as the diagram's edges do. */
 .choices {
   display: grid;
   grid-auto-rows: max-content;
@@ -19,6 +25,9 @@ h2 { margin: 0; font-size: 1.1rem; letter-spacing: 0 }
   padding: 4px;
   overflow-y: auto;
   overscroll-behavior: contain;
+  background:
+    linear-gradient(to top, var(--plate) 60%, transparent) bottom / 100% 20px no-repeat local,
+    linear-gradient(to top, var(--faded), transparent) bottom / 100% 12px no-repeat;
 }
 
 .push {
@@ -36,3 +45,18 @@ h2 { margin: 0; font-size: 1.1rem; letter-spacing: 0 }
 .push:disabled { border-style: dashed; color: var(--faded); opacity: 1 }
 .latched { border-color: var(--ink); background: var(--ink); color: var(--plate) }
 .cancel { width: 100%; min-height: 3rem; margin: 0.2rem 0 0 }
+
+/* On a sideways phone the scores are beside it, and Cancel goes up to leave room for the systems. */
+@media (min-width: 35rem) and (orientation: landscape) and (max-height: 32rem) {
+  .corrector {
+    grid-template: auto minmax(0, 1fr) / minmax(0, 1fr) auto;
+    max-height: calc(100dvh - 5.5rem) !important;
+    padding-block: 0.3rem 0;
+  }
+
+  h2 { font-size: 0.95rem }
+  .choices { grid-column: 1 / 3 }
+  .cancel { grid-area: 1 / 2; margin: 0 }
+  .corrector:global(.mirrored) { grid-template-columns: auto minmax(0, 1fr) }
+  .corrector:global(.mirrored) .cancel { grid-column: 1 }
+}

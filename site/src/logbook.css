@@ -1,3 +1,5 @@
+/* A corrected line may change its height, and the browser would scroll to make up for that. */
+.prose { overflow-anchor: none }
 .prose :global(.readiness) { margin-bottom: 0.4rem }
 
 li { margin: 0; border-bottom: 1px dotted var(--faded); font-size: 0.9rem }
