@@ -1,10 +1,13 @@
-// An edit, while another tab or a full or damaged storage is in play.
+// An edit or a correction, while another tab or a full or damaged storage is in play.
 import json
 import test_tabs { BrowserTab, css, open_tab, role, wait }
 import ./drill { Tap }
-import ./helpers { drill_of, restored }
+import ./helpers { borrowed, drill_of, restored }
 import ./office_text
-import ./thumb { open_editor, open_picker, restore, save_office, scores, undo }
+import ./thumb {
+  borrow, choice, choose, correct, open_editor, open_line, open_picker, restore, resume,
+  save_office, scores, undo,
+}
 
 with test_tabs
 
@@ -92,4 +95,65 @@ test "if what's saved is damaged while the page is open, her office isn't called
   restore(tab, ["SAN"])
   tab.reload()
   expect names(tab) == ["SAN"] and tab.count(role(:alert)) == 0
+}
+
+test "a correction that can't be saved is used, with the drill's warning until a save works" {
+  tab = open_tab("/")
+  restore(tab, ["Phones"])
+  tab.set_storage_full(true)
+  correct(tab, 1, "Vault")
+  expect scores(tab) == ["1", "1"] and tab.has_text(role(:alert), "This drill isn't being saved.")
+  tab.set_storage_full(false)
+  correct(tab, 1, "Power")
+  expect tab.count(role(:alert)) == 0
+  tab.reload()
+  expect tab.texts(css(".undo small")) == ["Power restored"]
+}
+
+test "two tabs correct different lines at once, while a third adds a tap" {
+  (first, second, third) = (open_tab("/"), open_tab("/"), open_tab("/"))
+  restore(third, ["Phones", "Email"])
+  open_line(first, 1)
+  open_line(second, 2)
+  restore(third, ["Power"])
+  choose(first, "Vault")
+  expect second.texts(css("dialog :disabled b")) == ["Power", "Vault"]
+  choose(second, "Network")
+  for tab in [first, second] {
+    expect tab.texts(css(".event")) == ["Power restored", "Vault restored", "Network restored"]
+  }
+}
+
+test "the sheet closes if another tab undoes its tap, corrects it or starts a new drill" {
+  (first, second) = (open_tab("/"), open_tab("/"))
+  borrow(second, "Phones", "Key")
+  open_line(first, 1)
+  expect first.count(css("dialog")) == 1
+  match each(1, 2, 3) {
+    1 => undo(second)
+    2 => correct(second, 1, "Vault")
+    else => for label in ["Log", "New drill", "Clear it all"] { second.click(label) }
+  }
+
+  expect first.count(css("dialog")) == 0 and first.is_visible("Service log")
+}
+
+test "a tab that has missed a save corrects only the tap that it named, and still pauses" {
+  (office, phones) = ("Power\nPhones\nVault", restored("Phones"))
+  cases: List<(Str, List<Tap>, List<Text>)> = [
+    (office, [phones, borrowed("Power", :key)], ["Power key borrowed", "Vault restored"]),
+    (office, [phones, restored("Vault")], ["Vault restored", "Phones restored"]),
+    (office, [], []),
+    ("Power\nVault", [restored("Power")], ["Power restored"]),
+    ("Power\nPhones", [phones], ["Phones restored"]),
+  ]
+  (typed, taps, log) = cases[each(0..5)]
+  tab = open_tab("/")
+  resume(tab, drill_of([phones]))
+  open_line(tab, 1)
+  save_unheard(tab, typed, taps)
+  tab.click(choice("Vault"))
+  expect tab.texts(css(".event")) == log and tab.texts(css("dialog p")) == ["Phones restored"]
+  wait(500ms)
+  expect tab.count(css("dialog")) == 0
 }

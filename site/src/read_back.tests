@@ -2,7 +2,7 @@
 import json
 import random
 import test_tabs { BrowserTab, css, open_tab }
-import ./drill { Item, Tap }
+import ./drill { Drill, Item, Tap }
 import ./helpers {
   Pick, Place, borrowed, drill_of, office_of, random_office, restore_all, restore_all_but, restored,
   taps_of,
@@ -11,7 +11,7 @@ import ./office { Listing, Office, System }
 import ./office_text
 import ./paper { Line, Plan }
 import ./sample { Sample }
-import ./thumb { borrow, restore, resume, scores, undo }
+import ./thumb { borrow, cancel_picker, choose, open_line, restore, resume, scores, undo }
 
 with test_tabs
 
@@ -164,6 +164,62 @@ test "a drill in any office is shown as it is on paper, before an edit, after it
   expect_systems(tab, plan, taps[..taps.size - 1])
 }
 
+fn line_of(plan: Plan, tap: Tap) -> Text {
+  match tap {
+    :restored(system) => "{plan.label(system)} restored"
+    :borrowed(system, item) => "{plan.label(system)} {item.name} borrowed"
+  }
+}
+
+test "after each correction and undo, the Log, the scores and the fixes are as they are on paper" {
+  set_time_limit(120s)
+  seed = u32(each(0..6))
+  var dice = random.new(seed)
+  office = random_office(seed)
+  plan = paper.plan_of(office.listings)
+  picks = List.filled_by(5, _ => Pick.borrowed(dice.below(20), Item.all[dice.below(4)]))
+  var taps =
+    restore_all(office: office).filter(_ => dice.below(4) > 0) + taps_of(picks, office: office)
+  dice.shuffle(edit taps)
+
+  // The times are out of order, as they are when a phone's clock is put back.
+  var saved = Drill(office)
+  for tap in taps {
+    saved = saved.after_tap(tap, Clock.now() + 1m * dice.below(600))
+  }
+
+  tab = open_tab("/")
+  resume(tab, saved)
+  tab.click("Log")
+  times = tab.texts(css("time")).reversed()
+  for round in 1..=8 {
+    (place, system) = (dice.below(taps.size), plan.systems[dice.below(plan.systems.size)])
+    meant: Tap = match taps[place] {
+      :restored(_) => :restored(system)
+      :borrowed(_, item) => :borrowed(system, item)
+    }
+
+    open_line(tab, taps.size - place)
+    if meant is :restored(_) and meant != taps[place] and taps.has(meant) {
+      expect tab.texts(css("dialog :disabled b")).has(plan.label(system))
+      cancel_picker(tab)
+    } else {
+      choose(tab, plan.label(system))
+      taps[place] = meant
+    }
+
+    if round % 3 == 0 {
+      undo(tab)
+      _ = taps.pop()
+    }
+
+    expect tab.texts(css(".event")).reversed() == taps.map(tap => line_of(plan, tap))
+    expect tab.texts(css("time")).reversed() == times[..taps.size]
+    expect_systems(tab, plan, taps)
+    expect_fixes(tab, plan, taps)
+  }
+}
+
 test "the largest drill is shown as it is on paper: every wire, and all 80 fixes" {
   set_time_limit(120s)
   office = office_of(:fully_wired)
@@ -174,6 +230,12 @@ test "the largest drill is shown as it is on paper: every wire, and all 80 fixes
   expect_systems(tab, paper.plan_of(office.listings), taps)
   expect_fixes(tab, paper.plan_of(office.listings), taps)
   expect tab.texts(css(".fix-count")) == ["80"]
+
+  // The newest tap was an installer for the last system.
+  first = office.systems[0]
+  thumb.correct(tab, 1, office.label(first))
+  corrected = taps[..taps.size - 1] + [Tap.borrowed(first, :installer)]
+  expect_fixes(tab, paper.plan_of(office.listings), corrected)
 }
 
 test "every button makes its own tap, up to a list of all 48 fixes" {

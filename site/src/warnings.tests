@@ -3,7 +3,7 @@ import random
 import test_tabs { BrowserTab, css, open_tab, role }
 import ./drill { Drill }
 import ./sample { Sample }
-import ./thumb { borrow, restore, save_office, scores, undo }
+import ./thumb { borrow, cancel_picker, choose, open_line, restore, save_office, scores, undo }
 import ./wording
 
 with test_tabs
@@ -12,6 +12,7 @@ type Step =
   | restore
   | borrow
   | undo
+  | correct
   | new_drill
   | edit_office
   | dismiss
@@ -25,6 +26,11 @@ fn take_step(tab: BrowserTab, step: Step, system: Sample) {
     :restore => restore(tab, [system.label])
     :borrow => borrow(tab, system.label, "Key")
     :undo => if has_taps { undo(tab) }
+    :correct => if has_taps {
+      open_line(tab, 1)
+      is_offered = tab.count(css("dialog :enabled b", text: system.label)) == 1
+      if is_offered { choose(tab, system.label) } else { cancel_picker(tab) }
+    }
     :new_drill => if has_taps {
       for label in ["Log", "New drill", "Clear it all"] { tab.click(label) }
     }
