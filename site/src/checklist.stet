@@ -1,5 +1,6 @@
 // The list of systems, with the buttons for each.
 import icons { Icon }
+import ./diagram_scroll
 import ./drill { Drill }
 import ./hand { HandSwitch }
 import ./office { System }
@@ -35,8 +36,14 @@ pub view Checklist(is_shown: Bool) {
         <SystemRow
           drill={session.current}
           system={system}
-          on.restore={session.record(:restored(system))}
-          on.borrow={@borrower = system}
+          on.restore={
+            session.record(:restored(system))
+            diagram_scroll.bring_into_sight(system)
+          }
+          on.borrow={
+            @borrower = system
+            diagram_scroll.bring_into_sight(system)
+          }
         />
       }
     </ol>

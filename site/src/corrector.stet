@@ -1,4 +1,5 @@
 // The sheet that asks which system a line of the Log was meant for.
+import ./diagram_scroll
 import ./drill { LogLine }
 import ./office { System }
 import ./session
@@ -21,7 +22,7 @@ pub view Corrector(line: LogLine, on.close) {
   fn choose(system: System) {
     if not @sheet.is_listening { return }
     @chosen = system
-    session.correct(line, system)
+    if session.correct(line, system) { diagram_scroll.bring_into_sight(system) }
     @sheet.close()
   }
 

@@ -13,7 +13,7 @@ pub view Diagram(drill: Drill, at_risk: System?) {
 
   <figure>
     <div class="sheet">
-      <div class="window" class.scrolls={@is_oversized}>
+      <div id="diagram" class="window" class.scrolls={@is_oversized}>
         <Circuit drill={drill} layout={@layout} at_risk={at_risk}/>
       </div>
     </div>
@@ -67,6 +67,7 @@ view Lead(wire: Wire) {
 
 view Part(drill: Drill, frame: Frame, is_at_risk: Bool, strike_delay_ms: Int) {
   system = frame.system
+  number = drill.office.number(system)
   standing = score.standing(drill, system)
   middle = frame.width / 2
 
@@ -79,9 +80,11 @@ view Part(drill: Drill, frame: Frame, is_at_risk: Bool, strike_delay_ms: Int) {
     <title>"{drill.office.label(system)}: {wording.verdict(drill, system)}"</title>
     <rect width={frame.width} height={frame.height} rx="2"/>
     <g transform="translate(0 {(frame.height - row_height) / 2})">
-      <text class="part-number" x="5" y="12">"{drill.office.number(system)}"</text>
+      <text class="part-number" x="5" y="12">"{number}"</text>
       <path class="symbol" d={symbol(namesake(system))} transform="translate({middle} 11)"/>
-      <text class="name caps" x={middle} y="31">{drill.office.label(system)}</text>
+      <text id="name-{number}" class="name caps" x={middle} y="31">
+        {drill.office.label(system)}
+      </text>
       if standing is :borrowed | :struck {
         // It stays above the name.
         <path

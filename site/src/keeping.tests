@@ -157,3 +157,12 @@ test "a tab that has missed a save corrects only the tap that it named, and stil
   wait(500ms)
   expect tab.count(css("dialog")) == 0
 }
+
+test "a tap that brings in another tab's larger office scrolls to its system there" {
+  tab = open_tab("/")
+  tab.resize(390, 760)
+  save_unheard(tab, "{List.filled_by(19, place => "Rack {place}").join("\n")}\nPower", [])
+  restore(tab, ["Power"])
+  name = tab.bounding_box(css(".part .name", text: "Power"))
+  expect thumb.is_within(name, tab.bounding_box(css(".window")))
+}

@@ -72,9 +72,10 @@ action announce(undone: Text) {
   @taken_back = none
 }
 
-pub fn correct(line: LogLine, system: System) {
+// Returns whether the drill changed.
+pub fn correct(line: LogLine, system: System) -> Bool {
   // Even a save that changes nothing could raise a warning.
-  if system == line.entry.tap.system() { return }
+  if system == line.entry.tap.system() { return false }
   has_corrected = @store.change(it => {
     corrected = it.after_correction(line, system)
     has_changed = corrected != it
@@ -83,6 +84,7 @@ pub fn correct(line: LogLine, system: System) {
   })
 
   if has_corrected { @taken_back = none }
+  has_corrected
 }
 
 // It's judged against the newest saved drill, which may have taps that this tab hasn't heard of.
