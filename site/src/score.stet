@@ -181,5 +181,32 @@ pub proof fn restoring_counts_once(before: Drill, system: System, at: Moment) {
 
 // A correction can't win or lose a running system, as it would if two Restored taps became one.
 pub proof fn a_correction_keeps_the_number_running(before: Drill, line: LogLine, system: System) {
-  claim running(before.after_correction(line, system)) == running(before)
+  spec after = before.after_correction(line, system)
+  claim running(after) == running(before)
+
+  :restored(mistaken) = line.entry.tap else {
+    prove every it in before.office.systems { was_restored(after, it) == was_restored(before, it) }
+    return
+  }
+
+  if after == before { return }
+
+  // The mistaken system stops running, and the chosen one starts.
+  prove every it in before.office.systems {
+    was_restored(after, it) == (it == system or (was_restored(before, it) and it != mistaken))
+  }
+
+  count_differs_at(
+    before.office.systems,
+    before.office.number(mistaken) - 1,
+    it => was_restored(before, it),
+    it => was_restored(before, it) and it != mistaken,
+  )
+
+  count_differs_at(
+    before.office.systems,
+    before.office.number(system) - 1,
+    it => was_restored(after, it),
+    it => was_restored(before, it) and it != mistaken,
+  )
 }
