@@ -155,6 +155,7 @@ pub fn Office.foundations(self, system: System) -> List<System> {
       }
     }
 
+    // So what's behind this system is behind one of its needs, and those are still to come.
     prove every base in @systems {
       depends_on(self, listing.system, base)
         == (listing.system == base or any need in listing.needs { depends_on(self, need, base) })
