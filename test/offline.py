@@ -76,10 +76,16 @@ class AmongTheRacks(unittest.TestCase):
             page.click(".save")
             page.expect(STRUCK_ROWS, HER_SYSTEMS[1:])
 
+            # Nor has she corrected a tap. The borrowing goes to the last system but one.
+            page.click(".borrowed > .line")
+            page.let_time_pass(500)
+            page.click(".corrector .push:nth-last-child(2)")
+            page.expect(STRUCK_ROWS, HER_SYSTEMS[-2:])
+
         with Chromium(phone) as page:
             page.visit(host.url + address)
-            page.expect(SCORES, ["2", "1"])
-            page.expect(STRUCK_ROWS, HER_SYSTEMS[1:])
+            page.expect(SCORES, ["2", "2"])
+            page.expect(STRUCK_ROWS, HER_SYSTEMS[-2:])
 
 
 if __name__ == "__main__":
