@@ -33,7 +33,7 @@ class Phone(Chromium):
             "Emulation.setDeviceMetricsOverride",
             width=screen.width, height=screen.height, deviceScaleFactor=1, mobile=True,
         )
-        self.expect(f"matchMedia('(width: {screen.width / screen.font}rem)').matches", True)
+        self.expect(f"matchMedia('(width: calc({screen.width}rem / {screen.font}))').matches", True)
 
     def probe(self, name, *arguments):
         """Calls a function of probes.js, once the page has stopped moving."""
