@@ -17,6 +17,9 @@
   --idle-wash: light-dark(#fcedb8, #433f2c);
   --cover: light-dark(#f6c51b, #081524);
 
+  /* On a sideways phone, the buttons and whatever they open have a column of this width. */
+  --controls-width: clamp(20rem, 42vw, 32rem);
+
   --radius: 5px;
   --font-heading: "Avenir Next Condensed", "Roboto Condensed", sans-serif-condensed, "Arial Narrow",
     "Liberation Sans Narrow", sans-serif;
@@ -114,26 +117,26 @@ button {
 
 .toasts { --toasts-inset: auto 0.75rem 9rem auto }
 
-/* A question is in reach of the thumb, but clear of the button that asked it, even when a warning
-   has lifted that. */
-dialog.confirm { margin-block: auto 12rem }
-.confirm-buttons > button { flex: 1; min-height: 3rem }
+/* The question is centered on the Log, where New drill has the right half. Clear it all keeps to the
+   left half, so the two can't meet, whatever the window or the font does to their heights. */
+.confirm-buttons {
+  display: grid;
+  grid-template-columns: repeat(2, minmax(0, 1fr));
 
-@media (max-height: 28rem) {
-  dialog.confirm { margin-block: 0.5rem auto; padding: 0.75rem }
+  & > button { height: auto; min-height: 3rem; padding-inline: 0.25rem; white-space: normal }
+  & > :last-child { order: -1 }
 }
 
-/* On a sideways phone, that leaves only a strip along the top. */
-@media (max-height: 28rem) and (min-width: 35rem) {
-  dialog.confirm {
-    display: grid;
-    grid-template-columns: auto auto;
-    gap: 0.25rem 1rem;
-    width: calc(100% - 1rem);
-    max-width: none;
+/* It's in reach of the thumb, and above the Log's buttons even when a warning has lifted those. */
+dialog.confirm { margin-block: auto 12rem }
 
-    & > * { margin: 0 }
-    & > .confirm-buttons { grid-area: 1 / 2 / 3; align-self: start; flex-wrap: nowrap }
-    .mirrored & > .confirm-buttons { grid-column: 1 }
-  }
+/* In a low window, that leaves only the top for its answers. */
+@media (max-height: 28rem) {
+  dialog.confirm { display: flex; flex-direction: column; margin-block: 0.5rem auto; padding: 0.75rem }
+  dialog.confirm > .confirm-buttons { order: -1; margin-block: 0 0.5rem }
+}
+
+@media (min-width: 35rem) and (orientation: landscape) {
+  dialog.confirm { width: calc(var(--controls-width) - 1rem); max-width: none; margin-inline: auto 0.5rem }
+  .mirrored dialog.confirm { margin-inline: 0.5rem auto }
 }

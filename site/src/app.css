@@ -22,9 +22,9 @@ main {
 }
 
 @media (min-width: 35rem) and (orientation: landscape) {
-  main { grid-template: minmax(0, 1fr) / minmax(0, 1fr) clamp(20rem, 42%, 32rem) }
+  main { grid-template: minmax(0, 1fr) / minmax(0, 1fr) var(--controls-width) }
   .controls { border-inline-start: 2px solid var(--ink) }
 
-  .mirrored { grid-template-columns: clamp(20rem, 42%, 32rem) minmax(0, 1fr) }
+  .mirrored { grid-template-columns: var(--controls-width) minmax(0, 1fr) }
   .mirrored .controls { order: -1; border-inline-start: 0; border-inline-end: 2px solid var(--ink) }
 }

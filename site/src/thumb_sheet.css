@@ -11,7 +11,7 @@
 
 @media (min-width: 35rem) and (orientation: landscape) {
   /* A sheet makes itself as wide as the window, where it would hide the scores. */
-  .thumb-sheet { width: clamp(20rem, 42%, 32rem) !important; margin-inline: auto 0 !important }
+  .thumb-sheet { width: var(--controls-width) !important; margin-inline: auto 0 !important }
   .thumb-sheet.mirrored { margin-inline: 0 auto !important }
   .thumb-sheet::backdrop { background: rgb(0 0 0 / 15%) }
 }

@@ -48,10 +48,13 @@ class Phone(Chromium):
         self.call("Input.dispatchTouchEvent", type="touchEnd", touchPoints=[])
 
     def tap(self, *labels):
-        """Scrolls to each control and touches its middle, whatever lies over that."""
+        """Scrolls to each control and presses its middle, whatever lies over that."""
         for label in labels:
             box = self.probe("reach", label)
-            self.touch(box["x"] + box["width"] / 2, box["y"] + box["height"] / 2)
+            middle = {"x": box["x"] + box["width"] / 2, "y": box["y"] + box["height"] / 2}
+            # Touches that came this quickly would be taken for one gesture.
+            for kind in ["mousePressed", "mouseReleased"]:
+                self.call("Input.dispatchMouseEvent", type=kind, button="left", clickCount=1, **middle)
             self.probe("settle")
 
     def double_tap(self, label, across, down, gaps):
