@@ -216,3 +216,20 @@ test "her office outlasts a reload and a new drill, and the sample returns only 
   open_picker(tab, "Web shop")
   expect tab.is_visible("e.g. TLS key")
 }
+
+test "a mistyped colon is refused with her text kept, and once it's mended the wire counts" {
+  tab = open_tab("/")
+  open_editor(tab)
+  for typed in ["SAN\nHosts; SAN", "SAN\nHosts：SAN", "SAN\nHosts；SAN"] {
+    tab.type(css("textarea"), typed)
+    tab.click("Save")
+    expect tab.texts(role(:alert)) == ["Line 2: use a plain colon (:) after the name."]
+    expect tab.value(css("textarea")) == typed and totals(tab) == ["of 12", "of 12"]
+  }
+
+  tab.type(css("textarea"), "SAN\nHosts: SAN")
+  for label in ["Save", "Systems"] { tab.click(label) }
+  restore(tab, ["SAN", "Hosts"])
+  borrow(tab, "SAN", "Key")
+  expect scores(tab) == ["2", "0"]
+}
