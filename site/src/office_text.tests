@@ -1,4 +1,5 @@
 import random
+import ./helpers { random_office }
 import ./wording { joined_by_and }
 
 // What the box would open with next time, or else the refusal. " / " stands for a new line.
@@ -122,6 +123,32 @@ test "any wiring is put in order or has its first loop named, and the box's text
   expected = expected_outcome(wires)
   expect outcome(lines.join(" / ")) == expected
   if not expected.starts_with("Line") { expect outcome(expected) == expected }
+}
+
+// The harm would be a wire that she typed and that isn't there, since the real score would be too
+// high. Whatever else is wrong with her text, she's sent to the first line that would lose one.
+test "no slip of the colon, on any lines of any office, saves without its wires" (seed: u32) {
+  var dice = random.new(seed), typed = List<Text>()
+  var first_slip: Int? = none
+  meant = text_of(random_office(seed))
+  for line in meant.lines() {
+    if dice.below(4) == 0 { typed.push("") }
+    if not line.has(':') or dice.below(4) > 0 {
+      typed.push(line)
+      continue
+    }
+
+    slip = ["; ", ";", " ; ", "；", "； ", "：", " ： ", ";: ", "：:"][dice.below(9)]
+    typed.push(line.replace(": ", slip))
+    first_slip = first_slip else typed.size
+  }
+
+  if first_slip is some(number) {
+    if dice.below(2) == 0 { typed[0] = "A,B{typed[0]}" }
+    expect outcome(typed.join("\n")) == "Line {number}: use a plain colon (:) after the name."
+  } else {
+    expect text_of(parse(typed.join("\n"))) == meant
+  }
 }
 
 test "any text at all is read or refused" (typed: Text) { expect not outcome(typed).is_empty() }
