@@ -233,3 +233,19 @@ test "a mistyped colon is refused with her text kept, and once it's mended the w
   borrow(tab, "SAN", "Key")
   expect scores(tab) == ["2", "0"]
 }
+
+test "an office that was saved with a name that's now refused still opens, with its taps" {
+  (san, hosts) = (`{"name_key":"san"}`, `{"name_key":"hosts; san"}`)
+  listings = `[{"label":"SAN","needs":[]},{"label":"Hosts; SAN","needs":[]}]`
+  office = `{"systems":[` + "{san},{hosts}" + `],"listings":` + listings + `}`
+  taps = [san, hosts].map(it => `{"tap":{"restored":` + it + `},"at":"2027-01-08T14:44:21.947Z"}`)
+  saved = `{"stet_version":2,"office":` + office + `,"entries":[` + taps.join(",") + `]}`
+  tab = open_tab("/")
+  tab.store(:unsent, "drill", saved)
+  tab.reload()
+  expect tab.texts(css(".system h2")) == ["SAN", "Hosts; SAN"]
+  expect scores(tab) == ["2", "2"] and tab.count(role(:alert)) == 0
+  for label in ["Log", "New drill", "Clear it all"] { tab.click(label) }
+  save_office(tab, "SAN / Hosts: SAN")
+  expect office_in_use(tab) == "SAN\nHosts: SAN"
+}

@@ -20,6 +20,10 @@ pub fn text_of(office: Office) -> Text {
 pub fn parse(text: Str) -> Office fails Refusal {
   lines = filled_lines(text)
   if not 1 <= lines.size <= most_systems { fail :wrong_count }
+  if lines.first_where(line => has_false_colon(line.name)) is some(line) {
+    fail :false_colon(line.number)
+  }
+
   if lines.first_where(line => not is_name(line.name)) is some(line) { fail :bad_name(line.number) }
 
   listings = lines.map(line => Listing(line.name, line.needs.map(need => System(need))))
@@ -52,6 +56,9 @@ fn filled_lines(text: Str) -> List<Line> {
 
   lines
 }
+
+// Taken for part of the name, one of these would cost the system all of its wires.
+fn has_false_colon(name: Str) -> Bool { [";", "；", "："].any(mark => name.contains(mark)) }
 
 fn is_name(name: Str) -> Bool {
   1 <= unicode.grapheme_count(name) <= longest_name and not name.has(',')

@@ -48,6 +48,11 @@ test "an office has 1 to 20 systems, and that's checked first" {
   expect outcome("A") == "A"
 }
 
+expect outcome("{numbered(20)} / Hosts; S0") == "List 1 to 20 systems."
+expect outcome("A,B / SAN / Hosts; SAN, DNS") == "Line 3: use a plain colon (:) after the name."
+expect outcome("SAN / DNS / Hosts: SAN; DNS") == "Line 3: SAN; DNS isn't listed."
+expect outcome("SAN / Hosts SAN") == "SAN / Hosts SAN"
+
 test "a name has 1 to 20 characters as a reader counts them, and no comma" {
   for name in ["SAN, Hosts", ": DNS", ":", "Certificate authority"] {
     expect outcome("DNS: SNA / {name} / dns / ,")

@@ -6,6 +6,7 @@ import ./wording { joined_by_and }
 // Lines are counted from 1, including the blank ones.
 pub type Refusal =
   | wrong_count
+  | false_colon(line: Int)
   | bad_name(line: Int)
   | listed_twice(line: Int, name: Text)
   | unlisted_need(line: Int, name: Text)
@@ -15,6 +16,7 @@ pub type Refusal =
 pub fn Refusal.sentence(self) -> Text {
   match self {
     :wrong_count => "List 1 to {most_systems} systems."
+    :false_colon(line) => "Line {line}: use a plain colon (:) after the name."
     :bad_name(line) => "Line {line}: a name has 1 to {longest_name} characters, and no comma."
     :listed_twice(line, name) => "Line {line}: {name} is already listed."
     :unlisted_need(line, name) => "Line {line}: {name} isn't listed."
