@@ -1,8 +1,8 @@
 import test_tabs { BrowserTab, css, open_tab, role, wait }
 import ./sample { Sample }
 import ./thumb {
-  borrow, cancel_picker, choice, choose, correct, log_line, open_line, restore, save_office, scores,
-  undo,
+  borrow, cancel_picker, choice, choose, correct, log_line, notices, open_line, restore,
+  save_office, scores, undo,
 }
 
 with test_tabs
@@ -167,4 +167,42 @@ test "the sheet ignores taps for 0.3 seconds as it opens and as it closes" {
   tab.click(choice("Files"))
   wait(1ms)
   expect tab.count(css("dialog")) == 0 and log(tab) == ["Vault key borrowed"]
+}
+
+test "a correction says what it did, and newer words replace the older" {
+  tab = open_tab("/")
+  restore(tab, ["Power", "Network", "Vault", "Phones"])
+  expect scores(tab) == ["4", "4"]
+  correct(tab, 3, "Email")
+  expect (scores(tab), notices(tab)) == (["4", "2"], ["Corrected from Network to Email"])
+  correct(tab, 3, "Network")
+  expect (scores(tab), notices(tab)) == (["4", "4"], ["Corrected from Email to Network"])
+  undo(tab)
+  expect (scores(tab), notices(tab)) == (["3", "3"], ["Took back: Phones restored"])
+}
+
+test "its words cover no button and move none, and go after five seconds or at the next tap" {
+  set_time_limit(120s)
+  tab = open_tab("/")
+  tab.resize(390, 760)
+  borrow(tab, "Payroll", "Key")
+  tab.click("Log")
+  buttons = tab.bounding_boxes(css("button"))
+  correct(tab, 1, "Vault")
+  expect notices(tab) == ["Corrected from Payroll to Vault"]
+  words = tab.bounding_box("Corrected from Payroll to Vault")
+  expect tab.bounding_boxes(css("button")) == buttons and not buttons.any(it => it.overlaps(words))
+  wait(4500ms)
+  expect notices(tab) == []
+
+  open_line(tab, 1)
+  cancel_picker(tab)
+  correct(tab, 1, "Vault")
+  expect notices(tab) == []
+
+  correct(tab, 1, "Power")
+  expect notices(tab) == ["Corrected from Vault to Power"]
+  tab.click("Systems")
+  restore(tab, ["Vault"])
+  expect (scores(tab), notices(tab)) == (["1", "1"], [])
 }

@@ -7,6 +7,9 @@ import ./sample { Sample }
 // Returns the number of systems running, and then the real score.
 pub fn scores(tab: BrowserTab) -> List<Text> { tab.texts(css(".score b")) }
 
+// The words under the diagram, if there are any.
+pub fn notices(tab: BrowserTab) -> List<Text> { tab.texts(css(".readout [role=status] p")) }
+
 pub fn restore(tab: BrowserTab, labels: [Str]) {
   for label in labels { tab.click("{label} restored") }
 }
