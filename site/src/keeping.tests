@@ -5,7 +5,7 @@ import ./drill { Tap }
 import ./helpers { borrowed, drill_of, restored }
 import ./office_text
 import ./thumb {
-  borrow, choice, choose, correct, open_editor, open_line, open_picker, restore, resume,
+  borrow, choice, choose, correct, notices, open_editor, open_line, open_picker, restore, resume,
   save_office, scores, undo,
 }
 
@@ -165,4 +165,26 @@ test "a tap that brings in another tab's larger office scrolls to its system the
   restore(tab, ["Power"])
   name = tab.bounding_box(css(".part .name", text: "Power"))
   expect thumb.is_within(name, tab.bounding_box(css(".window")))
+}
+
+test "whatever a tab has missed, and even if it can't save, it names a correction only if it made one" {
+  (office, phones) = ("Power\nPhones\nVault", restored("Phones"))
+  cases: List<(Str, List<Tap>, List<Text>)> = [
+    (office, [phones, restored("Power")], ["Corrected from Phones to Vault"]),
+    ("VAULT\nPHONES", [phones], ["Corrected from PHONES to VAULT"]),
+    (office, [phones, restored("Vault")], []),
+    (office, [], []),
+    ("Power\nVault", [restored("Power")], []),
+    ("Power\nPhones", [phones], []),
+  ]
+  (typed, taps, words) = cases[each(0..6)]
+  tab = open_tab("/")
+  resume(tab, drill_of([phones, restored("Email")]))
+  correct(tab, 1, "Files")
+  open_line(tab, 2)
+  expect notices(tab) == ["Corrected from Email to Files"]
+  save_unheard(tab, typed, taps)
+  tab.set_storage_full(each(false, true))
+  choose(tab, "Vault")
+  expect notices(tab) == words
 }

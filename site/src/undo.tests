@@ -1,9 +1,9 @@
-// Undo's pause, and its word on what it took back.
+// Undo's pause, and the words that say what Undo or a correction did.
 import json
 import random
 import test_tabs { BrowserTab, css, open_tab, wait }
 import ./helpers { borrowed, drill_of, restored }
-import ./thumb { borrow, restore, scores, undo }
+import ./thumb { borrow, choice, log_line, restore, scores, undo }
 
 with test_tabs
 
@@ -98,7 +98,8 @@ test "the longest words are in sight in each section, and cover or move no butto
   }
 }
 
-type Step = undo | restore(Literal) | borrow(Literal) | new_drill
+// A correction's line counts from the top, and goes round if the Log is shorter.
+type Step = undo | restore(Literal) | borrow(Literal) | correct(line: Int, to: Literal) | new_drill
 
 // The ticket's rules, with a stopwatch. It calls none of the page's code.
 data Expected {
@@ -106,12 +107,14 @@ data Expected {
   words: List<Text> = [],
   is_paused: Bool = false,
   since_undo: Duration = 0s,
+  since_words: Duration = 0s,
 }
 
 fn Expected.let_pass(edit self, time: Duration) {
   @since_undo += time
+  @since_words += time
   if @since_undo >= 500ms { @is_paused = false }
-  if @since_undo >= 5s { @words = [] }
+  if @since_words >= 5s { @words = [] }
 }
 
 fn Expected.record(edit self, name: Str) {
@@ -127,6 +130,20 @@ fn Expected.undo(edit self) {
   @words = ["Took back: {name}"]
   @is_paused = true
   @since_undo = 0s
+  @since_words = 0s
+}
+
+// Returns whether the sheet offers that system.
+fn Expected.correct(edit self, place: Int, to: Str) -> Bool {
+  name = copy @log[place]
+  (from, rest) = name.cut(' ')
+  if from == to { return true }
+  corrected = "{to} {rest else panic("a tap says what happened")}"
+  if name.ends_with("restored") and @log.has(corrected) { return false }
+  @log[place] = corrected
+  @words = ["Corrected from {from} to {to}"]
+  @since_words = 0s
+  true
 }
 
 fn take_step(tab: BrowserTab, step: Step, edit expected: Expected) {
@@ -148,6 +165,16 @@ fn take_step(tab: BrowserTab, step: Step, edit expected: Expected) {
       wait(300ms)
       expected.record("{label} key borrowed")
     }
+    :correct(line, label) => if not expected.log.is_empty() {
+      number = line % expected.log.size + 1
+      tab.click(log_line(number))
+      wait(300ms)
+      expected.let_pass(300ms)
+      is_offered = expected.correct(expected.log.size - number, label)
+      tab.click(if is_offered { choice(label) } else { "Cancel" })
+      wait(300ms)
+      expected.let_pass(300ms)
+    }
     :new_drill => if not expected.log.is_empty() {
       for label in ["New drill", "Clear it all"] { tab.click(label) }
       expected = Expected {}
@@ -156,18 +183,19 @@ fn take_step(tab: BrowserTab, step: Step, edit expected: Expected) {
 }
 
 // The gaps fall on both sides of half a second and of five, by themselves and added together.
-test "at any rhythm, a bounce takes nothing back, and all that's taken back is named" {
+test "at any rhythm, a bounce takes nothing back, and all that's taken back or moved is named" {
   set_time_limit(120s)
   var dice = random.new(each(1, 2, 3, 4)), expected = Expected {}
-  gaps = [0s, 1ms, 150ms, 150ms, 349ms, 499ms, 500ms, 4499ms, 4999ms]
+  gaps = [0s, 1ms, 150ms, 150ms, 349ms, 499ms, 500ms, 4499ms, 4699ms, 4999ms]
   labels: List<Literal> = ["Power", "Network", "Vault"]
   tab = open_tab("/")
-  for _ in 0..100 {
+  for _ in 0..130 {
     label = labels[dice.below(labels.size)]
-    step: Step = match dice.below(25) {
+    step: Step = match dice.below(32) {
       0 => :new_drill
       1..=4 => :borrow(label)
       5..=12 => :restore(label)
+      13..=19 => :correct(dice.below(3), label)
       else => :undo
     }
 
