@@ -9,11 +9,11 @@ import ./diagram { Diagram }
 import ./dock { Dock, Section }
 import ./fix_list { FixList }
 import ./logbook { Logbook }
+import ./notice { Notice }
 import ./offline_copy { BrowserOfflineCopy, OfflineCopy }
 import ./scoreboard { Scoreboard }
 import ./session
 import ./hand
-import ./took_back { TookBack }
 import ./warnings { Warnings }
 
 // There's seldom any signal among the racks, so after one visit the page opens without a network.
@@ -48,7 +48,7 @@ view Page() {
     <div class="readout">
       <Scoreboard drill={session.current}/>
       <Diagram drill={session.current} at_risk={checklist.borrower}/>
-      <TookBack tap_name={session.taken_back}/>
+      <Notice words={session.notice}/>
     </div>
     <div class="controls">
       <tabs.Panel id="sections" class="section">

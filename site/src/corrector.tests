@@ -79,13 +79,13 @@ test "a corrected borrowing keeps what was borrowed, and its strikes and its fix
   expect said.all(sentence => (tab.copied() else "").contains(sentence))
 }
 
-test "a correction ends Took back, and Undo takes back the tap and not the correction" {
+test "a correction replaces Took back, and Undo takes back the tap and not the correction" {
   tab = password_corrected_to_backups()
   undo(tab)
   open_line(tab, 1)
   expect scores(tab) == ["5", "4"] and tab.is_visible("Took back: Database restored")
   tab.click(choice("Vault"))
-  expect scores(tab) == ["5", "2"] and tab.count(css(".took-back")) == 0
+  expect (scores(tab), notices(tab)) == (["5", "2"], ["Corrected from Backups to Vault"])
   expect tab.texts(css(".undo small")) == ["Vault password borrowed"]
   wait(500ms)
   undo(tab)
@@ -190,7 +190,7 @@ test "its words cover no button and move none, and go after five seconds or at t
   buttons = tab.bounding_boxes(css("button"))
   correct(tab, 1, "Vault")
   expect notices(tab) == ["Corrected from Payroll to Vault"]
-  words = tab.bounding_box("Corrected from Payroll to Vault")
+  words = tab.bounding_box(css(".notice"))
   expect tab.bounding_boxes(css("button")) == buttons and not buttons.any(it => it.overlaps(words))
   wait(4500ms)
   expect notices(tab) == []

@@ -2,7 +2,7 @@
 import test_tabs { BoundingBox, BrowserTab, css, open_tab, wait }
 import ./drill { Item, Tap }
 import ./helpers { drill_of, office_of }
-import ./thumb { cancel_picker, choice, is_within, log_line, open_line, resume }
+import ./thumb { cancel_picker, choice, is_within, log_line, notices, open_line, resume }
 
 with test_tabs
 
@@ -94,6 +94,8 @@ test "a double tap opens the sheet or makes one correction, and the Log stays wh
 
   double_tap(tab, choice("Domain controller 02"), 5, 5)
   log[19] = "Domain controller 02 document borrowed"
-  expect tab.count(css("dialog, .took-back")) == 0 and tab.texts(css(".event")) == log
+  expect tab.count(css("dialog")) == 0 and tab.texts(css(".event")) == log
+  expect notices(tab)
+    == ["Corrected from {office_of(:unwired).listings[10].label} to Domain controller 02"]
   expect tab.bounding_box(css(".prose h2")).y == top and tab.is_focused(log_line(20))
 }

@@ -49,7 +49,7 @@ test "the scores and Undo stay in sight, and the buttons keep their size, in any
 
     undo(tab)
     wait(500ms)
-    expect not tab.overflows_horizontally(css(".took-back"))
+    expect not tab.overflows_horizontally(css(".notice"))
     for section in ["Systems", "Fixes", "Log"] {
       tab.click(section)
       expect_to_fit(tab, screen)

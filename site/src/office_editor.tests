@@ -148,10 +148,10 @@ test "a system with taps must stay, and they follow it to a new place and spelli
   expect tab.has_text(css(".remedy"), "such as the unseal key")
 
   undo(tab)
-  expect tab.count(css(".took-back")) == 1
+  expect tab.count(css(".notice")) == 1
   save_office(tab, without_vault)
   expect (scores(tab), totals(tab)) == (["3", "3"], ["of 3", "of 3"])
-  expect tab.count(css(".took-back")) == 0
+  expect tab.count(css(".notice")) == 0
 }
 
 test "a refused Save leaves the office, the drill and her text as they were" {

@@ -18,7 +18,7 @@ live store = storage.slot(
   Drill(sample_office),
   area: :unsent,
   shows_notice: false,
-  on.outside_change: @taken_back = none,
+  on.outside_change: @notice = none,
 )
 
 pub live current = @store.value
@@ -26,8 +26,9 @@ pub live office = @current.office
 pub live is_unsaved = @store.has_failed
 pub live is_unreadable = @store.is_unreadable
 
-// What Undo has just taken back, until she's had time to read that or the drill changes again.
-pub var taken_back: Text? = none
+// What Undo or a correction has just done, until she's had time to read that or the drill changes
+// again.
+pub var notice: Text? = none
 
 pub fn record(tap: Tap) {
   now = Clock.now()
@@ -39,7 +40,7 @@ pub fn record(tap: Tap) {
 
   if has_counted {
     pause_undo.stop()
-    @taken_back = none
+    @notice = none
   }
 }
 
@@ -53,7 +54,7 @@ pub fn undo(named: Tap) {
 
   if has_undone {
     pause_undo()
-    announce(wording.tap_name(@office, named))
+    announce("Took back: {wording.tap_name(@office, named)}")
   }
 }
 
@@ -64,18 +65,20 @@ action pause_undo() {
   await sleep(undo_pause)
 }
 
-action announce(undone: Text) {
+action announce(words: Text) {
   restart if running
 
-  @taken_back = undone
+  @notice = words
   await sleep(reading_time)
-  @taken_back = none
+  @notice = none
 }
 
 // Returns whether the drill changed.
 pub fn correct(line: LogLine, system: System) -> Bool {
+  from = line.entry.tap.system()
+
   // Even a save that changes nothing could raise a warning.
-  if system == line.entry.tap.system() { return false }
+  if system == from { return false }
   has_corrected = @store.change(it => {
     corrected = it.after_correction(line, system)
     has_changed = corrected != it
@@ -83,7 +86,7 @@ pub fn correct(line: LogLine, system: System) -> Bool {
     has_changed
   })
 
-  if has_corrected { @taken_back = none }
+  if has_corrected { announce("Corrected from {@office.label(from)} to {@office.label(system)}") }
   has_corrected
 }
 
@@ -91,7 +94,7 @@ pub fn correct(line: LogLine, system: System) -> Bool {
 pub fn save_office(typed: Str) fails Refusal {
   edited = office_text.parse(typed)
   @store.change(it => it = it.after_edit(edited))
-  @taken_back = none
+  @notice = none
 }
 
 pub fn offer_new_drill() {
@@ -108,5 +111,5 @@ pub fn offer_new_drill() {
 
 fn erase() {
   @store.change(it => it = Drill(it.office))
-  @taken_back = none
+  @notice = none
 }

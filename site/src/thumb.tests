@@ -8,7 +8,7 @@ import ./sample { Sample }
 pub fn scores(tab: BrowserTab) -> List<Text> { tab.texts(css(".score b")) }
 
 // The words under the diagram, if there are any.
-pub fn notices(tab: BrowserTab) -> List<Text> { tab.texts(css(".readout [role=status] p")) }
+pub fn notices(tab: BrowserTab) -> List<Text> { tab.texts(css(".notice")) }
 
 pub fn restore(tab: BrowserTab, labels: [Str]) {
   for label in labels { tab.click("{label} restored") }

@@ -3,11 +3,9 @@ import json
 import random
 import test_tabs { BrowserTab, css, open_tab, wait }
 import ./helpers { borrowed, drill_of, restored }
-import ./thumb { borrow, choice, log_line, restore, scores, undo }
+import ./thumb { borrow, choice, log_line, notices, restore, scores, undo }
 
 with test_tabs
-
-fn took_back(tab: BrowserTab) -> List<Text> { tab.texts(css(".took-back")) }
 
 test "a thumb that bounces on Undo leaves the borrowing before the mistake" {
   tab = open_tab("/")
@@ -18,13 +16,13 @@ test "a thumb that bounces on Undo leaves the borrowing before the mistake" {
   undo(tab)
   wait(150ms)
   undo(tab)
-  expect (scores(tab), took_back(tab)) == (["4", "2"], ["Took back: Phones restored"])
+  expect (scores(tab), notices(tab)) == (["4", "2"], ["Took back: Phones restored"])
   expect tab.texts(css(".undo small")) == ["Vault key borrowed"]
   wait(450ms)
   undo(tab)
-  expect (scores(tab), took_back(tab)) == (["4", "4"], ["Took back: Vault key borrowed"])
+  expect (scores(tab), notices(tab)) == (["4", "4"], ["Took back: Vault key borrowed"])
   wait(6s)
-  expect took_back(tab) == []
+  expect notices(tab) == []
 }
 
 test "a Restored that counts ends the pause, and a repeat doesn't, even if nothing can be saved" {
@@ -34,22 +32,22 @@ test "a Restored that counts ends the pause, and a repeat doesn't, even if nothi
   undo(tab)
   wait(100ms)
   restore(tab, ["Vault"])
-  expect took_back(tab) == []
+  expect notices(tab) == []
   wait(100ms)
   undo(tab)
-  expect (scores(tab), took_back(tab)) == (["1", "1"], ["Took back: Vault restored"])
+  expect (scores(tab), notices(tab)) == (["1", "1"], ["Took back: Vault restored"])
   restore(tab, ["Power"])
   undo(tab)
-  expect (scores(tab), took_back(tab)) == (["1", "1"], ["Took back: Vault restored"])
+  expect (scores(tab), notices(tab)) == (["1", "1"], ["Took back: Vault restored"])
 }
 
 test "the words go when another tab changes the drill" {
   (first, second) = (open_tab("/"), open_tab("/"))
   restore(first, ["Power"])
   undo(first)
-  expect took_back(first) == ["Took back: Power restored"]
+  expect notices(first) == ["Took back: Power restored"]
   restore(second, ["Power"])
-  expect took_back(first) == []
+  expect notices(first) == []
 }
 
 test "a tab that has missed a save says that it took a tap back only if it did" {
@@ -60,7 +58,7 @@ test "a tab that has missed a save says that it took a tap back only if it did" 
   newer = drill_of([restored("Network"), restored(newest)])
   tab.store(:unsent, "drill", json.encode(newer), is_heard: false)
   undo(tab)
-  expect took_back(tab) == words
+  expect notices(tab) == words
 }
 
 test "the longest words are in sight in each section, and cover or move no button" {
@@ -86,9 +84,9 @@ test "the longest words are in sight in each section, and cover or move no butto
 
     undo(tab)
     wait(1s)
-    words = tab.bounding_box(css(".took-back"))
+    words = tab.bounding_box(css(".notice"))
     expect words.y >= 0 and words.y + words.height <= F64(height)
-    expect not tab.overflows_horizontally(css(".took-back"))
+    expect not tab.overflows_horizontally(css(".notice"))
     for box in tab.bounding_boxes(css(".controls, .score, .part")) {
       expect not words.overlaps(box)
     }
@@ -205,6 +203,6 @@ test "at any rhythm, a bounce takes nothing back, and all that's taken back or m
     expected.let_pass(gap)
     tab.click("Log")
     expect tab.texts(css(".event")) == expected.log.reversed()
-    expect took_back(tab) == expected.words
+    expect notices(tab) == expected.words
   }
 }

@@ -1,4 +1,4 @@
-.took-back {
+.notice {
   position: absolute;
   inset: auto 0 0;
   max-width: none;
