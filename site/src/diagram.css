@@ -23,7 +23,7 @@ figure {
   container-type: size;
 }
 
-.window { display: flex; height: 100cqh }
+.window { display: flex; height: calc(100cqh - var(--covered)) }
 
 .circuit {
   --unit: min(100cqw / 372, 100cqh / 148);

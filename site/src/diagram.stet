@@ -1,4 +1,5 @@
 // The wiring diagram. Current flows out of each system that would really be back.
+import ./diagram_scroll
 import ./drill { Drill }
 import ./office { System }
 import ./sample { Sample, namesake }
@@ -13,7 +14,12 @@ pub view Diagram(drill: Drill, at_risk: System?) {
 
   <figure>
     <div class="sheet">
-      <div id="diagram" class="window" class.scrolls={@is_oversized}>
+      <div
+        id="diagram"
+        class="window"
+        class.scrolls={@is_oversized or diagram_scroll.covered > 0}
+        style.--covered="{diagram_scroll.covered}px"
+      >
         <Circuit drill={drill} layout={@layout} at_risk={at_risk}/>
       </div>
     </div>

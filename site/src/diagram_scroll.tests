@@ -106,3 +106,25 @@ test "a name that's brought into sight has the boxes that it strikes out next be
   borrow(tab, "System 15", "Password")
   for number in 15..=18 { expect is_in_sight(tab, "System {number}") }
 }
+
+test "the words about a correction don't hide the name that she chose, however long they are" {
+  set_time_limit(120s)
+  (width, height) = each((390, 760), (320, 568), (568, 280))
+
+  // One office scrolls and the other fits. In each, the third system is in the bottom row.
+  chain = office_of(:chain)
+  office = each(chain, office_text.parse(chain.labels(chain.systems[3..6]).join("\n")))
+  tab = open_tab("/")
+  tab.resize(width, height)
+  resume(tab, drill_of([:restored(office.systems[0])], office: office))
+  window = tab.bounding_box(css(".window"))
+  for place in [2, 0, 1, 2] {
+    label = office.label(office.systems[place])
+    correct(tab, 1, label)
+    name = tab.bounding_box(css(".part .name", text: label))
+    expect is_in_sight(tab, label) and not name.overlaps(tab.bounding_box(css(".notice")))
+  }
+
+  wait(5s)
+  expect tab.bounding_box(css(".window")) == window and circuit(tab).y == window.y
+}
