@@ -19,6 +19,78 @@ window.probes = (() => {
     return found;
   }
 
+  // A browser rounds its measurements, so this allows a pixel.
+  const spans = (outer, inner) => inner.left >= outer.left - 1 && inner.right <= outer.right + 1;
+  const holds = (outer, inner) =>
+    spans(outer, inner) && inner.top >= outer.top - 1 && inner.bottom <= outer.bottom + 1;
+
+  function* textsIn(element) {
+    const walker = document.createTreeWalker(element, NodeFilter.SHOW_TEXT);
+    while (walker.nextNode()) yield walker.currentNode;
+  }
+
+  function isInSight(element) {
+    const box = boxOf(element);
+    for (let outer = element; !outer.matches("dialog, body"); ) {
+      outer = outer.parentElement;
+      if (getComputedStyle(outer).overflow != "visible" && !holds(boxOf(outer), box)) return false;
+    }
+    return holds(new DOMRect(0, 0, screen.width, screen.height), box);
+  }
+
+  // All of its lettering is inside it, and no word of a usual length is split between two lines.
+  function isLegible(element) {
+    const box = boxOf(element);
+    for (const text of textsIn(element)) {
+      for (const word of text.data.matchAll(/\S+/g)) {
+        const range = new Range();
+        range.setStart(text, word.index);
+        range.setEnd(text, word.index + word[0].length);
+        const pieces = [...range.getClientRects()];
+        if (pieces.length > 1 && word[0].length <= 10) return false;
+        if (!pieces.every(piece => spans(box, piece))) return false;
+      }
+    }
+    return all(":not(svg, svg *)", element).every(part => holds(box, boxOf(part)));
+  }
+
+  // A finger can't scroll a box that hides its overflow, and to scroll the page would lose the scores.
+  function isReachable(element) {
+    element.scrollIntoView({ block: "nearest", inline: "nearest" });
+    for (let outer = element.parentElement; outer; outer = outer.parentElement) {
+      const scrolls = getComputedStyle(outer).overflowY == "auto";
+      if (!scrolls && (outer.scrollTop || outer.scrollLeft)) return false;
+    }
+    const { x, y, width, height } = boxOf(element);
+    const isOnTop = down => element.contains(document.elementFromPoint(x + width / 2, y + down));
+    return isInSight(element) && [3, height / 2, height - 3].every(isOnTop);
+  }
+
+  const isClearOf = (element, selector) =>
+    !all(selector).some(other => overlap(boxOf(other), boxOf(element)));
+
+  function* layoutFaults() {
+    for (const score of all(".score")) {
+      if (!isInSight(score) || !isLegible(score)) yield "a score is cut";
+      if (!isClearOf(score, ".controls, .thumb-sheet")) yield "a list is over a score";
+    }
+
+    const shows = box => boxOf(box).height >= 20 && isInSight(box);
+    if (!all(".part rect").some(box => shows(box) && isClearOf(box, ".controls, .notice"))) {
+      yield "the diagram shows no whole box";
+    }
+    const [pane, circuit] = all(".window, .circuit");
+    if (getComputedStyle(pane).overflow != "auto" && !holds(boxOf(pane), boxOf(circuit))) {
+      yield "the diagram doesn't scroll to the rest";
+    }
+
+    for (const element of controls()) {
+      const label = element.ariaLabel ?? element.textContent;
+      if (!isReachable(element)) yield `"${label}" is out of reach`;
+      if (!isLegible(element)) yield `"${label}" is cut`;
+    }
+  }
+
   return {
     async settle() {
       await nextFrame();
@@ -36,6 +108,8 @@ window.probes = (() => {
     },
 
     overlaps: (...labels) => overlap(...labels.map(label => boxOf(control(label, all("button"))))),
+
+    layoutFaults: () => [...new Set(layoutFaults())],
 
     fillStorage() {
       Storage.prototype.setItem = () => {
