@@ -111,6 +111,23 @@ window.probes = (() => {
 
     layoutFaults: () => [...new Set(layoutFaults())],
 
+    // The size that each piece of text is drawn at.
+    lettering() {
+      const sizes = {};
+      for (const { data, parentElement: element } of textsIn(document.body)) {
+        const scale = element.getScreenCTM?.().a ?? 1;
+        const size = parseFloat(getComputedStyle(element).fontSize) * scale;
+        if (data.trim()) sizes[`"${data.trim()}" in ${element.localName}`] = size;
+      }
+      return sizes;
+    },
+
+    lockClipboard() {
+      navigator.clipboard.writeText = navigator.clipboard.write = () =>
+        Promise.reject(new DOMException("It's locked.", "NotAllowedError"));
+      document.execCommand = () => false;
+    },
+
     fillStorage() {
       Storage.prototype.setItem = () => {
         throw new DOMException("It's full.", "QuotaExceededError");
