@@ -17,12 +17,41 @@
   --idle-wash: light-dark(#fcedb8, #433f2c);
   --cover: light-dark(#f6c51b, #081524);
 
-  /* On a sideways phone, the buttons and whatever they open have a column of this width. */
-  --controls-width: clamp(20rem, 42vw, 32rem);
-
   --radius: 5px;
   --font-heading: "Avenir Next Condensed", "Roboto Condensed", sans-serif-condensed, "Arial Narrow",
     "Liberation Sans Narrow", sans-serif;
+}
+
+/* The window alone decides the layout and the diagram's size, so those and every @media are in px.
+   All else is in rem, and follows the browser's font for as long as the layout has room for it.
+   The buttons need a column that's 17.5rem wide, and an upright page has to be 31rem high. */
+:root {
+  --largest-font: min(100vw / 17.5, 100svh / 31);
+  font-size: min(1rem, max(16px, var(--largest-font)));
+
+  /* The most crowded rows count in this, which stops growing sooner. */
+  --snug-rem: min(1rem, max(16px, 100cqw / 20));
+}
+
+/* On a sideways phone, the buttons and whatever they open have a column beside the scores. */
+@media (min-width: 520px) and (orientation: landscape) {
+  :root {
+    --controls-width: clamp(min(320px, 100vw - 240px), 42vw, 512px);
+    --readout-width: calc(100vw - var(--controls-width));
+
+    /* The diagram is 0.4 times as high as it's wide, and the scores and its legend need the rest. */
+    --rems-round-diagram: 9;
+    --largest-font: min(
+      var(--controls-width) / 17.5,
+      var(--readout-width) / 15,
+      100svh / 16.5,
+      (100svh - 0.4 * var(--readout-width)) / var(--rems-round-diagram)
+    );
+  }
+}
+
+@media (min-width: 960px) and (min-height: 576px) {
+  :root { --rems-round-diagram: 16 }
 }
 
 body {
@@ -111,7 +140,7 @@ button {
   padding: 0.4rem 0.75rem 0.6rem;
   border-top: 1px solid var(--rule);
 
-  & > .push { flex: 1; min-height: 2.9rem; padding-inline: 0.25rem }
+  & > .push { flex: 1; min-height: 2.9rem; padding-inline: 0.25rem; font-size: var(--snug-rem) }
   & > .solid { background: var(--ink); color: var(--plate); border-color: var(--ink); box-shadow: none }
 }
 
@@ -131,12 +160,12 @@ button {
 dialog.confirm { margin-block: auto 12rem }
 
 /* In a low window, that leaves only the top for its answers. */
-@media (max-height: 28rem) {
+@container page (max-height: 28rem) {
   dialog.confirm { display: flex; flex-direction: column; margin-block: 0.5rem auto; padding: 0.75rem }
   dialog.confirm > .confirm-buttons { order: -1; margin-block: 0 0.5rem }
 }
 
-@media (min-width: 35rem) and (orientation: landscape) {
+@media (min-width: 520px) and (orientation: landscape) {
   dialog.confirm { width: calc(var(--controls-width) - 1rem); max-width: none; margin-inline: auto 0.5rem }
   .mirrored dialog.confirm { margin-inline: 0.5rem auto }
 }

@@ -5,7 +5,7 @@ import sys
 import unittest
 
 sys.dont_write_bytecode = True
-from support.phone import SCREENS, Screen, with_either_thumb
+from support.phone import SCREENS, Screen, open_phone, with_either_thumb
 
 # A sheet ignores taps for 300 milliseconds as it opens, and as it closes.
 PAUSE = 350
@@ -76,14 +76,14 @@ def drawn_screens(count):
 
 def look_on_each_screen(phone, screens):
     """Tries what's showing on each screen, where it must be as large as with the usual font."""
-    for screen in screens:
-        phone.set_screen(screen._replace(font=16))
-        usual = phone.probe("lettering")
+    # In this order, each window comes first with the usual font.
+    for screen in sorted({*screens, *[screen._replace(font=16) for screen in screens]}):
         phone.set_screen(screen)
         faults = phone.probe("layoutFaults")
-        for text, size in phone.probe("lettering").items():
-            if size < usual.get(text, 0) - 0.01:
-                faults.append(f"{text} shrank")
+        sizes = phone.probe("lettering")
+        if screen.font == 16:
+            usual = sizes
+        faults += [f"{text} shrank" for text in sizes if sizes[text] < usual.get(text, 0) - 0.01]
         assert not faults, f"on {screen}, {', '.join(faults[:4])}"
     phone.set_screen(SCREENS[0])
 
@@ -102,6 +102,15 @@ class LargeText(unittest.TestCase):
 
     def test_each_part_of_the_page_on_every_screen(self):
         walk_on_each_screen(score_correct_and_undo, SCREENS)
+
+    def test_text_grows_while_there_is_room(self):
+        least = {screen: min(screen.font, 17.5) for screen in SCREENS}
+        least |= {Screen(390, 760, 20): 20, Screen(1280, 720, 24): 24}
+        with open_phone(SCREENS[0], is_left_handed=False) as phone:
+            for screen, font in least.items():
+                phone.set_screen(screen)
+                size = phone.probe("lettering")['"Power" in h2']
+                self.assertGreaterEqual(size + 0.01, 1.15 * font, screen)
 
 
 if __name__ == "__main__":

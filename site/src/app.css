@@ -3,6 +3,9 @@ main {
   display: grid;
   grid-template: auto minmax(14rem, 1fr) / minmax(0, 1fr);
   height: 100dvh;
+
+  /* A query of this counts in the page's own rem, where @media would count in the browser's font. */
+  container: page / size;
 }
 
 .readout, .controls, .section {
@@ -21,7 +24,7 @@ main {
   padding: 0;
 }
 
-@media (min-width: 35rem) and (orientation: landscape) {
+@media (min-width: 520px) and (orientation: landscape) {
   main { grid-template: minmax(0, 1fr) / minmax(0, 1fr) var(--controls-width) }
   .controls { border-inline-start: 2px solid var(--ink) }
 

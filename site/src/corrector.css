@@ -47,16 +47,21 @@ h2 { margin: 0; font-size: 1.1rem; letter-spacing: 0 }
 .cancel { width: 100%; min-height: 3rem; margin: 0.2rem 0 0 }
 
 /* On a sideways phone the scores are beside it, and Cancel goes up to leave room for the systems. */
-@media (min-width: 35rem) and (orientation: landscape) and (max-height: 32rem) {
-  .corrector {
-    grid-template: auto minmax(0, 1fr) / minmax(0, 1fr) auto;
-    max-height: calc(100dvh - 5.5rem) !important;
-    padding-block: 0.3rem 0;
+@media (min-width: 520px) and (orientation: landscape) {
+  @container page (max-height: 32rem) {
+    .corrector {
+      grid-template: auto minmax(0, 1fr) / minmax(0, 1fr) auto;
+      max-height: calc(100dvh - 5.5rem) !important;
+      padding-block: 0.3rem 0;
+    }
+
+    .choices { grid-column: 1 / 3 }
+    .cancel { grid-area: 1 / 2; margin: 0 }
+    .corrector:global(.mirrored) { grid-template-columns: auto minmax(0, 1fr) }
+    .corrector:global(.mirrored) .cancel { grid-column: 1 }
   }
 
-  h2 { font-size: 0.95rem }
-  .choices { grid-column: 1 / 3 }
-  .cancel { grid-area: 1 / 2; margin: 0 }
-  .corrector:global(.mirrored) { grid-template-columns: auto minmax(0, 1fr) }
-  .corrector:global(.mirrored) .cancel { grid-column: 1 }
+  @media (max-height: 512px) {
+    h2 { font-size: 0.95rem }
+  }
 }

@@ -6,7 +6,7 @@ figure {
   justify-content: center;
   min-height: 0;
   margin: 0;
-  padding: 0.2rem 0.55rem 0.3rem;
+  padding: 0.2rem 8.8px 0.3rem;
   border-bottom: 2px solid var(--ink);
   background:
     linear-gradient(var(--grid) 1px, transparent 0) 0 0 / 12px 12px,
@@ -109,7 +109,7 @@ figcaption {
   justify-content: space-between;
   padding-inline: 0.25rem;
   color: var(--ink);
-  font-size: clamp(0.6rem, 2.9vw, 0.72rem);
+  font-size: clamp(0.6 * var(--snug-rem), 2.9vw, 0.72rem);
 }
 
 figcaption span { display: flex; align-items: center; gap: 0.3em; font-weight: 400 }
@@ -133,12 +133,12 @@ i {
   from { stroke-dashoffset: 1 }
 }
 
-@media (min-width: 35rem) and (orientation: landscape) {
+@media (min-width: 520px) and (orientation: landscape) {
   figure { border-bottom: 0 }
   .sheet { max-height: none }
 }
 
-@media (min-width: 60rem) and (min-height: 36rem) {
-  figure { gap: 1.5rem; padding: 1rem 1.25rem }
+@media (min-width: 960px) and (min-height: 576px) {
+  figure { gap: 1.5rem; padding: 1rem 20px }
   figcaption { justify-content: center; gap: 0 1.5rem; font-size: 0.9rem }
 }

@@ -1,14 +1,14 @@
 footer {
   display: flex;
-  gap: 0.5rem;
-  padding: 0.4rem 0.75rem 0.6rem;
+  gap: calc(0.5 * var(--snug-rem));
+  padding: 0.4rem calc(0.75 * var(--snug-rem)) 0.6rem;
   border-top: 2px solid var(--ink);
   background: var(--cover);
 }
 
 footer :global([role="tablist"]) {
   display: flex;
-  flex: 0 0 56%;
+  flex: 0 0 max(56%, 10 * var(--snug-rem));
   gap: 0;
   margin: 0;
   overflow: hidden;
@@ -21,7 +21,7 @@ footer :global([role="tab"]) {
   position: relative;
   flex: 1 1 auto;
   justify-content: center;
-  min-width: 2.75rem;
+  min-width: calc(2.75 * var(--snug-rem));
   height: auto;
   margin: 0;
   padding: 0;
@@ -29,7 +29,7 @@ footer :global([role="tab"]) {
   border-radius: 0;
   box-shadow: none;
   color: var(--ink);
-  font-size: 0.85rem;
+  font-size: calc(0.85 * var(--snug-rem));
   outline-offset: -5px;
 }
 
@@ -67,7 +67,7 @@ footer :global([aria-selected="true"]) {
 .undo small {
   display: block;
   color: var(--faded);
-  font-size: 0.72rem;
+  font-size: calc(0.72 * var(--snug-rem));
   line-height: inherit;
   overflow-wrap: anywhere;
 }
@@ -77,4 +77,8 @@ footer :global([aria-selected="true"]) {
 @container (max-width: 23rem) {
   .undo { padding-inline: 0.35rem }
   .undo :global(svg) { display: none }
+}
+
+@container (max-width: 310px) {
+  footer { gap: 4px; padding-inline: 4px }
 }

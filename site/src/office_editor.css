@@ -22,8 +22,9 @@ label { display: block; font-size: 0.8rem; font-weight: 400; line-height: 1.3 }
   container-type: size;
 }
 
-/* A phone zooms in on a field whose letters are any smaller. */
-.text-box :global(*) { font-size: 1rem }
+/* A phone zooms in on a field whose letters are any smaller, and this one's lines are always 20px
+   apart. */
+.text-box :global(*) { font-size: min(1rem, 18px) }
 
 .refusal {
   flex: none;
@@ -43,7 +44,7 @@ label { display: block; font-size: 0.8rem; font-weight: 400; line-height: 1.3 }
 .save { border-color: var(--ink); background: var(--ink); color: var(--plate); box-shadow: none }
 
 /* On a sideways phone the buttons go along the top, which also keeps them above the keyboard. */
-@media (max-height: 32rem) {
+@container page (max-height: 32rem) {
   .editor { width: calc(100% - 1rem); height: calc(100dvh - 1rem) }
   .answers { order: -2 }
   .refusal { order: -1 }

@@ -20,7 +20,7 @@ dl {
 .score {
   --lit: var(--ink);
   display: block;
-  padding: 0.3rem 0.55rem 0.2rem;
+  padding: 0.3rem min(0.55rem, 6%) 0.2rem;
   border: 2px solid var(--ink);
   border-radius: var(--radius);
   background: var(--plate);
@@ -87,7 +87,7 @@ i.lit { background: var(--lit) }
   from { translate: 0 45%; opacity: 0 }
 }
 
-@media (min-width: 60rem) and (min-height: 36rem) {
+@media (min-width: 960px) and (min-height: 576px) {
   header { padding: 1.1rem 1.5rem 1.4rem }
   h1 { margin-bottom: 0.7rem; font-size: 1.6rem }
   dl { gap: 1rem }

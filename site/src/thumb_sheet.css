@@ -9,7 +9,7 @@
   transition: opacity 250ms ease-in;
 }
 
-@media (min-width: 35rem) and (orientation: landscape) {
+@media (min-width: 520px) and (orientation: landscape) {
   /* A sheet makes itself as wide as the window, where it would hide the scores. */
   .thumb-sheet { width: var(--controls-width) !important; margin-inline: auto 0 !important }
   .thumb-sheet.mirrored { margin-inline: 0 auto !important }

@@ -4,7 +4,7 @@ p {
   border-top: 2px solid var(--bad);
   background: var(--bad-wash);
   color: var(--bad);
-  font-size: 0.8rem;
+  font-size: calc(0.8 * var(--snug-rem));
   font-weight: 600;
   line-height: 1.3;
 }

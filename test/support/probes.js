@@ -75,11 +75,12 @@ window.probes = (() => {
       if (!isClearOf(score, ".controls, .thumb-sheet")) yield "a list is over a score";
     }
 
+    const [pane, circuit] = all(".window, .circuit");
+    pane.scrollTo(0, 0);
     const shows = box => boxOf(box).height >= 20 && isInSight(box);
     if (!all(".part rect").some(box => shows(box) && isClearOf(box, ".controls, .notice"))) {
       yield "the diagram shows no whole box";
     }
-    const [pane, circuit] = all(".window, .circuit");
     if (getComputedStyle(pane).overflow != "auto" && !holds(boxOf(pane), boxOf(circuit))) {
       yield "the diagram doesn't scroll to the rest";
     }
