@@ -1,8 +1,9 @@
 // What becomes of text that she has typed in the editor and hasn't saved.
+import random
 import test_tabs { BrowserTab, css, open_tab }
 import ./office_text { text_of }
 import ./sample { sample_office }
-import ./thumb { open_editor }
+import ./thumb { open_editor, restore, save_office }
 
 with test_tabs
 
@@ -43,4 +44,67 @@ test "Cancel drops her text, and Back with no change leaves none" {
   expect reopen(tab) == (text_of(sample_office), false)
   press_back(tab)
   expect reopen(tab) == (text_of(sample_office), false)
+}
+
+type Typing = nothing | an_office | a_refused_office | the_saved_office | the_sample
+type Leaving = back | cancel | save | reload
+type Errand = stay | visit_fixes | new_drill | edit_in_another_tab
+
+const offices: List<Text> = ["SAN", "SAN\nHosts: SAN", "DNS\nSAN: DNS"]
+
+test "however she leaves the box and whatever she does next, only Cancel, Save or a reload drops it" {
+  set_time_limit(120s)
+  var dice = random.new(each(1, 2, 3))
+  (tab, other) = (open_tab("/"), open_tab("/"))
+  var saved = copy offices[0], kept: Text? = none
+  save_office(tab, saved)
+  for _ in 0..30 {
+    var typed = kept else saved
+    expect reopen(tab) == (typed, typed != saved)
+    typing = Typing.all[dice.below(Typing.all.size)]
+    typed = match typing {
+      :nothing => typed
+      :an_office => offices[dice.below(3)]
+      :a_refused_office => "SAN: SNA"
+      :the_saved_office => saved
+      :the_sample => text_of(sample_office)
+    }
+
+    match typing {
+      :nothing => {}
+      :the_sample => tab.click("Use the sample office")
+      else => tab.type(css("textarea"), typed)
+    }
+
+    kept = none
+    leaving = if dice.below(2) == 0 { Leaving.back } else { Leaving.all[dice.below(4)] }
+    match leaving {
+      :cancel => tab.click("Cancel")
+      :reload => tab.reload()
+      :save if typed != "SAN: SNA" => {
+        tab.click("Save")
+        saved = typed
+      }
+      :save | :back => {
+        if leaving == :save { tab.click("Save") }
+        press_back(tab)
+        if typed != saved { kept = typed }
+      }
+    }
+
+    expect tab.count(css(".part")) == saved.lines().size
+    match Errand.all[dice.below(Errand.all.size)] {
+      :stay => {}
+      :visit_fixes => tab.click("Fixes")
+      :new_drill => {
+        tab.click("Systems")
+        restore(tab, [tab.texts(css(".system h2"))[0]])
+        for label in ["Log", "New drill", "Clear it all"] { tab.click(label) }
+      }
+      :edit_in_another_tab => {
+        saved = offices[dice.below(3)]
+        save_office(other, saved)
+      }
+    }
+  }
 }
