@@ -48,13 +48,15 @@ def score_correct_and_undo(phone, look=expect_a_sound_layout):
 
 
 def crowd_the_page(phone, look):
-    """It has the longest names, scores of two digits, a warning, a refusal and no clipboard."""
+    """It has the longest names, scores of two digits, a warning, a refused draft and no clipboard."""
     tap = tapping(phone, look)
     phone.probe("fillStorage")
     phone.probe("lockClipboard")
     phone.tap("Log", "Edit systems")
     phone.fill("textarea", "SAN: " + "no such thing " * 50)
-    tap("Save")
+    phone.press_back()
+    tap("Edit systems", "Save")
+    assert len(phone.probe("texts", ".unsaved, .refusal")) == 2
     first, *others = LONGEST_NAMES
     phone.fill("textarea", "\n".join([first] + [f"{name}: {first}" for name in others]))
     phone.tap("Save", "Systems", *[f"{name} restored" for name in LONGEST_NAMES[:11]])

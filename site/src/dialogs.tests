@@ -126,7 +126,7 @@ test "a double tap on Save or Cancel, quick or slow, neither scores nor undoes" 
   }
 }
 
-test "a tap outside the editor keeps her text, and Escape cancels only once she has left the box" {
+test "a tap outside the editor keeps her text, and Escape closes it only once she has left the box" {
   tab = open_tab("/")
   tab.resize(390, 760)
   for label in ["Log", "Edit systems"] { tab.click(label) }

@@ -34,6 +34,14 @@ test "Back saves nothing, and the box reopens with her text until she saves it" 
   expect reopen(tab) == ("SAN\nHosts: SAN", false)
 }
 
+test "an edit in another tab, while the box is open, isn't taken for a change of hers" {
+  (tab, other) = (open_tab("/"), open_tab("/"))
+  open_editor(tab)
+  save_office(other, "SAN")
+  press_back(tab)
+  expect reopen(tab) == ("SAN", false)
+}
+
 test "Cancel drops her text, and Back with no change leaves none" {
   tab = open_tab("/")
   open_editor(tab)

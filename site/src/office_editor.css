@@ -26,6 +26,8 @@ label { display: block; font-size: 0.8rem; font-weight: 400; line-height: 1.3 }
    apart. */
 .text-box :global(*) { font-size: min(1rem, 18px) }
 
+.unsaved { color: var(--idle); font-size: 0.85rem; font-weight: 600; line-height: 1.3 }
+
 .refusal {
   flex: none;
   max-height: 3.9em;
@@ -47,6 +49,6 @@ label { display: block; font-size: 0.8rem; font-weight: 400; line-height: 1.3 }
 @container page (max-height: 32rem) {
   .editor { width: calc(100% - 1rem); height: calc(100dvh - 1rem) }
   .answers { order: -2 }
-  .refusal { order: -1 }
+  .unsaved, .refusal { order: -1 }
   .answers > .sample { flex-basis: auto }
 }

@@ -66,6 +66,9 @@ class Phone(Chromium):
             time.sleep(max(0, start + gap - time.monotonic()))
             self.touch(*spot)
 
+    def press_back(self):
+        self.evaluate("document.querySelector('dialog[open]').requestClose()")
+
     def expect_scores(self, running, real):
         found = self.probe("texts", ".score b")
         assert found == [str(running), str(real)], f"the scores are {found}"

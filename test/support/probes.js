@@ -85,6 +85,13 @@ window.probes = (() => {
       yield "the diagram doesn't scroll to the rest";
     }
 
+    if (all(".text-box").some(box => boxOf(box).height < 40)) yield "the editor has no two lines";
+
+    // The second half of a double tap mustn't cancel or replace her text.
+    for (const button of all(".editor button")) {
+      if (!isClearOf(button, ".leaf-buttons > :first-child")) yield "a button is over Edit systems";
+    }
+
     for (const element of controls()) {
       const label = element.ariaLabel ?? element.textContent;
       if (!isReachable(element)) yield `"${label}" is out of reach`;
