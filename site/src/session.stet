@@ -86,7 +86,10 @@ pub fn correct(line: LogLine, system: System) -> Bool {
     has_changed
   })
 
-  if has_corrected { announce("Corrected from {@office.label(from)} to {@office.label(system)}") }
+  if has_corrected {
+    announce("Corrected from {@office.label(from)} to {@office.label(system)}")
+  }
+
   has_corrected
 }
 
