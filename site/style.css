@@ -51,7 +51,7 @@
 }
 
 @media (min-width: 960px) and (min-height: 576px) {
-  :root { --rems-round-diagram: 16 }
+  :root { --rems-round-diagram: 18 }
 }
 
 body {

@@ -39,6 +39,6 @@ textarea { max-height: min(45dvh, 100dvh - 13rem) }
 .done { width: 100% }
 
 /* Done stays clear of the dock, where a second tap would land on Undo. */
-@container page (max-height: 28rem) {
+@container page (max-height: 34rem) {
   .by-hand { margin-block: 0.5rem auto; padding: 0.75rem }
 }

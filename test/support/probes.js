@@ -92,6 +92,11 @@ window.probes = (() => {
       if (!isClearOf(button, ".leaf-buttons > :first-child")) yield "a button is over Edit systems";
     }
 
+    // Nor may it undo a tap. Only the picker opens that low, and it pauses.
+    for (const part of all(".corrector, :is(.editor, .confirm, .by-hand) button")) {
+      if (!isClearOf(part, ".undo")) yield "an answer is over Undo";
+    }
+
     for (const element of controls()) {
       const label = element.ariaLabel ?? element.textContent;
       if (!isReachable(element)) yield `"${label}" is out of reach`;
