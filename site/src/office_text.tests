@@ -149,7 +149,8 @@ test "no slip of the colon, on any lines of any office, saves without its wires"
   }
 
   if first_slip is some(number) {
-    if dice.below(2) == 0 { typed[0] = "A,B{typed[0]}" }
+    first = typed.find_where(line => not line.is_empty()) else panic("it has a slip")
+    if dice.below(2) == 0 { typed[first] = "A,B{typed[first]}" }
     expect outcome(typed.join("\n")) == "Line {number}: use a plain colon (:) after the name."
   } else {
     expect text_of(parse(typed.join("\n"))) == meant
