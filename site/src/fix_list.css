@@ -35,7 +35,7 @@ h3 { flex: 1; margin: 0; font-size: 0.95rem; letter-spacing: 0; line-height: 1.1
   background: var(--idle-wash);
 }
 
-textarea { max-height: min(45dvh, 100dvh - 13rem) }
+textarea { min-height: 0; max-height: min(45dvh, 100dvh - 13rem) }
 .done { width: 100% }
 
 /* Done stays clear of the dock, where a second tap would land on Undo. */
