@@ -38,20 +38,22 @@
   :root {
     --controls-width: clamp(min(320px, 100vw - 240px), 42vw, 512px);
     --readout-width: calc(100vw - var(--controls-width));
+    --rems-across-readout: 15;
 
     /* The diagram is 0.4 times as high as it's wide, and the scores and its legend need the rest. */
     --rems-round-diagram: 9;
     --largest-font: min(
       var(--controls-width) / 17.5,
-      var(--readout-width) / 15,
+      var(--readout-width) / var(--rems-across-readout),
       100svh / 16.5,
       (100svh - 0.4 * var(--readout-width)) / var(--rems-round-diagram)
     );
   }
 }
 
+/* A desktop has larger scores, and a larger legend. */
 @media (min-width: 960px) and (min-height: 576px) {
-  :root { --rems-round-diagram: 18 }
+  :root { --rems-across-readout: 29; --rems-round-diagram: 17 }
 }
 
 body {

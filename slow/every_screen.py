@@ -11,7 +11,9 @@ sys.dont_write_bytecode = True
 sys.path.insert(0, str(pathlib.Path(__file__).parent.parent / "test"))
 from large_text import crowd_the_page, drawn_screens, score_correct_and_undo, walk_on_each_screen
 from new_drill import tap_twice_on_each_spot
-from support.phone import SCREENS, with_either_thumb
+from support.phone import SCREENS, Screen, with_either_thumb
+
+DESKTOPS = [Screen(*window, 32) for window in [(960, 576), (1280, 720), (1920, 900)]]
 
 
 class EveryScreen(unittest.TestCase):
@@ -22,7 +24,7 @@ class EveryScreen(unittest.TestCase):
         with_either_thumb(SCREENS, score_correct_and_undo)
 
     def test_drawn_screens(self):
-        walk_on_each_screen(score_correct_and_undo, list(drawn_screens(60)))
+        walk_on_each_screen(score_correct_and_undo, DESKTOPS + list(drawn_screens(60)))
 
     def test_a_crowded_page(self):
         walk_on_each_screen(crowd_the_page, SCREENS + list(drawn_screens(20)))
