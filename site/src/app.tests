@@ -1,7 +1,7 @@
 import json
 import test_tabs { css, open_tab, role }
-import ./helpers { borrowed, drill_of, restored }
-import ./thumb { restore, scores, undo }
+import ./drills_and_offices { borrowed, drill_of, restored }
+import ./page_steps { restore, scores, undo }
 
 with test_tabs
 

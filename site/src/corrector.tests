@@ -1,9 +1,9 @@
 import test_tabs { BrowserTab, css, open_tab, role, wait }
-import ./sample { Sample }
-import ./thumb {
-  borrow, cancel_picker, choice, choose, correct, log_line, notices, open_line, restore,
-  save_office, scores, undo,
+import ./page_steps {
+  borrow, cancel_sheet, choice, choose, correct, log_line, notices, open_line, restore, save_office,
+  scores, undo,
 }
+import ./sample { Sample }
 
 with test_tabs
 
@@ -102,7 +102,7 @@ test "corrections split, join and reorder the fixes" {
 
   saved = tab.stored(:unsent, "drill")
   open_line(tab, 3)
-  cancel_picker(tab)
+  cancel_sheet(tab)
   correct(tab, 3, "Web shop")
   expect tab.count(css("dialog")) == 0 and tab.stored(:unsent, "drill") == saved
   expect fixes(tab) == ["Web shop: key borrowed once", "Help desk: key borrowed twice"]
@@ -196,7 +196,7 @@ test "its words cover no button and move none, and go after five seconds or at t
   expect notices(tab) == []
 
   open_line(tab, 1)
-  cancel_picker(tab)
+  cancel_sheet(tab)
   correct(tab, 1, "Vault")
   expect notices(tab) == []
 

@@ -1,8 +1,8 @@
 // Correcting a tap on a phone, among twenty of the longest names and thirty borrowings.
 import test_tabs { BoundingBox, BrowserTab, css, open_tab, wait }
 import ./drill { Item, Tap }
-import ./helpers { drill_of, office_of }
-import ./thumb { cancel_picker, choice, is_within, log_line, notices, open_line, resume }
+import ./drills_and_offices { drill_of, office_of }
+import ./page_steps { cancel_sheet, choice, is_within, log_line, notices, open_line, resume }
 
 with test_tabs
 
@@ -32,7 +32,7 @@ test "every line opens its own sheet, which fits and leaves the scores and the d
     expect tab.texts(css("dialog p")) == [name]
     sheet = tab.bounding_box(css("dialog"))
     expect is_within(sheet, screen) and not clear.any(part => part.overlaps(sheet))
-    cancel_picker(tab)
+    cancel_sheet(tab)
   }
 }
 

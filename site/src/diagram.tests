@@ -1,8 +1,8 @@
 import test_tabs { BrowserTab, css, open_tab, wait }
 import ./drill { Tap }
-import ./helpers { Shape, drill_of, office_of }
+import ./drills_and_offices { Shape, drill_of, office_of }
 import ./office_text
-import ./thumb { borrow, cancel_picker, is_within, open_picker, restore, resume, undo }
+import ./page_steps { borrow, cancel_sheet, is_within, open_picker, restore, resume, undo }
 
 with test_tabs
 
@@ -36,7 +36,7 @@ test "while the picker is open, the diagram outlines what would be lost" {
   tab = open_tab("/")
   open_picker(tab, "Database")
   expect parts(tab, ".at-risk") == ["Database", "Payroll", "Web shop"]
-  cancel_picker(tab)
+  cancel_sheet(tab)
   expect parts(tab, ".at-risk") == []
 }
 

@@ -1,8 +1,8 @@
 import test_tabs { BoundingBox, BrowserTab, css, open_tab, wait }
-import ./helpers { Shape, drill_of, office_of }
+import ./drills_and_offices { Shape, drill_of, office_of }
 import ./office_text
+import ./page_steps { borrow, correct, is_within, open_picker, restore, resume, undo }
 import ./sample { Sample }
-import ./thumb { borrow, correct, is_within, open_picker, restore, resume, undo }
 
 with test_tabs
 

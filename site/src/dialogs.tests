@@ -1,8 +1,8 @@
 // Where the four dialogs land on a phone.
 import test_tabs { BrowserTab, css, open_tab, wait }
 import ./copier { Copier }
-import ./helpers { LockedClipboard }
-import ./thumb { borrow, cancel_picker, is_within, open_picker, restore, scores }
+import ./locked_clipboard { LockedClipboard }
+import ./page_steps { borrow, cancel_sheet, is_within, open_picker, restore, scores }
 
 with test_tabs
 with Copier = LockedClipboard {}
@@ -27,7 +27,7 @@ test "each dialog shows all its words and buttons, and Clear it all isn't over N
   restore(tab, ["Power"])
   open_picker(tab, "Database")
   expect_all_in_sight(tab, height)
-  cancel_picker(tab)
+  cancel_sheet(tab)
 
   tab.click("Fixes")
   tab.click("Copy the list")

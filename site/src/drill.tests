@@ -1,4 +1,4 @@
-import ./helpers { Pick, borrowed, drill_of, restored, taps_of }
+import ./drills_and_offices { Pick, borrowed, drill_of, restored, taps_of }
 import ./office_text { parse }
 
 test "a second tap on restored leaves no trace" {

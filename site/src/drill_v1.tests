@@ -1,5 +1,5 @@
 import test_tabs { css, open_tab, role }
-import ./thumb { scores, undo }
+import ./page_steps { scores, undo }
 import ./wording
 
 test "a drill that the last release saved opens in the sample office, with no warning"

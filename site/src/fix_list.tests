@@ -1,6 +1,6 @@
 import test_tabs { BrowserTab, css, open_tab, wait }
-import ./helpers { LockedClipboard }
-import ./thumb { borrow, restore, restore_everything, scores, undo }
+import ./locked_clipboard { LockedClipboard }
+import ./page_steps { borrow, restore, restore_everything, scores, undo }
 
 with test_tabs
 

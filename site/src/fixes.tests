@@ -1,4 +1,6 @@
-import ./helpers { Pick, Place, borrowed, drill_of, restore_all, restore_all_but, taps_of }
+import ./drills_and_offices {
+  Pick, Place, borrowed, drill_of, restore_all, restore_all_but, taps_of,
+}
 import ./sample { sample_office }
 import ./score
 

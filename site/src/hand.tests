@@ -1,5 +1,5 @@
 import test_tabs { BoundingBox, css, open_tab }
-import ./thumb { borrow, cancel_picker, open_picker, restore }
+import ./page_steps { borrow, cancel_sheet, open_picker, restore }
 
 with test_tabs
 
@@ -38,7 +38,7 @@ test "however she holds the phone, the buttons of each section and the picker ar
 
   open_picker(tab, "Vault")
   var buttons = tab.bounding_boxes(css("button"))
-  cancel_picker(tab)
+  cancel_sheet(tab)
   for section in ["Fixes", "Log"] {
     tab.click(section)
     buttons += tab.bounding_boxes(css("button"))

@@ -1,5 +1,5 @@
 import test_tabs { css, open_tab, wait }
-import ./thumb { borrow, restore, scores }
+import ./page_steps { borrow, restore, scores }
 
 with test_tabs
 

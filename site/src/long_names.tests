@@ -1,7 +1,7 @@
 // How the rest of the page takes twenty systems with the longest names.
 import test_tabs { BoundingBox, BrowserTab, css, open_tab, wait }
-import ./helpers { Shape, drill_of, office_of, restore_all }
-import ./thumb { cancel_picker, is_within, open_picker, resume, undo }
+import ./drills_and_offices { Shape, drill_of, office_of, restore_all }
+import ./page_steps { cancel_sheet, is_within, open_picker, resume, undo }
 
 with test_tabs
 
@@ -45,7 +45,7 @@ test "the scores and Undo stay in sight, and the buttons keep their size, in any
     open_picker(tab, office.label(widest))
     for part in tab.bounding_boxes(css("dialog :is(h2, button)")) { expect is_within(part, screen) }
     expect not tab.overflows_horizontally(css("dialog"))
-    cancel_picker(tab)
+    cancel_sheet(tab)
 
     undo(tab)
     wait(500ms)

@@ -2,8 +2,8 @@
 import random
 import test_tabs { BrowserTab, css, open_tab }
 import ./office_text { text_of }
+import ./page_steps { open_editor, restore, save_office }
 import ./sample { sample_office }
-import ./thumb { open_editor, restore, save_office }
 
 with test_tabs
 

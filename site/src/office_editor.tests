@@ -1,7 +1,7 @@
 // The ticket's cases.
 import test_tabs { BrowserTab, css, open_tab, role, wait }
-import ./thumb {
-  borrow, cancel_picker, open_editor, open_picker, restore, save_office, scores, undo,
+import ./page_steps {
+  borrow, cancel_sheet, open_editor, open_picker, restore, save_office, scores, undo,
 }
 
 with test_tabs
@@ -85,10 +85,10 @@ test "her fixes follow her wires, and only the sample's names have examples" {
   expect scores(tab) == ["8", "4"]
   open_picker(tab, "Phones")
   expect tab.is_visible("e.g. license key")
-  cancel_picker(tab)
+  cancel_sheet(tab)
   open_picker(tab, "SAN")
   expect tab.is_visible("Key") and not tab.has_text(css("dialog"), "e.g.")
-  cancel_picker(tab)
+  cancel_sheet(tab)
 
   tab.click("Fixes")
   shown = tab.texts(css(".summary, .fix h3, .fix p"))

@@ -1,5 +1,5 @@
 import random
-import ./helpers { random_office }
+import ./drills_and_offices { random_office }
 import ./wording { joined_by_and }
 
 // What the box would open with next time, or else the refusal. " / " stands for a new line.

@@ -1,5 +1,5 @@
 import test_tabs { css, open_tab, wait }
-import ./thumb { borrow, cancel_picker, open_picker, restore, restore_everything, scores, undo }
+import ./page_steps { borrow, cancel_sheet, open_picker, restore, restore_everything, scores, undo }
 
 with test_tabs
 
@@ -44,7 +44,7 @@ test "the picker says what's at stake, and backing out of it records nothing" {
   tab = open_tab("/")
   open_picker(tab, "Vault")
   expect tab.texts(css(".stakes")) == ["That strikes it out, with the 8 systems that rely on it."]
-  cancel_picker(tab)
+  cancel_sheet(tab)
   open_picker(tab, "Email")
   expect tab.texts(css(".stakes")) == ["That strikes it out, with the 1 system that relies on it."]
   tab.press("escape")

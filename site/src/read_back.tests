@@ -3,15 +3,15 @@ import json
 import random
 import test_tabs { BrowserTab, css, open_tab }
 import ./drill { Drill, Item, Tap }
-import ./helpers {
+import ./drills_and_offices {
   Pick, Place, borrowed, drill_of, office_of, random_office, restore_all, restore_all_but, restored,
   taps_of,
 }
 import ./office { Listing, Office, System }
 import ./office_text
+import ./page_steps { borrow, cancel_sheet, choose, correct, open_line, restore, resume, save_office, scores, undo }
 import ./paper { Line, Plan }
 import ./sample { Sample }
-import ./thumb { borrow, cancel_picker, choose, open_line, restore, resume, scores, undo }
 
 with test_tabs
 
@@ -157,7 +157,7 @@ test "a drill in any office is shown as it is on paper, before an edit, after it
 
   edited = rewired(office, seed)
   plan = paper.plan_of(edited.listings)
-  thumb.save_office(tab, office_text.text_of(edited))
+  save_office(tab, office_text.text_of(edited))
   expect_systems(tab, plan, taps)
   expect_fixes(tab, plan, taps)
   undo(tab)
@@ -202,7 +202,7 @@ test "after each correction and undo, the Log, the scores and the fixes are as t
     open_line(tab, taps.size - place)
     if meant is :restored(_) and meant != taps[place] and taps.has(meant) {
       expect tab.texts(css("dialog :disabled b")).has(plan.label(system))
-      cancel_picker(tab)
+      cancel_sheet(tab)
     } else {
       choose(tab, plan.label(system))
       taps[place] = meant
@@ -233,7 +233,7 @@ test "the largest drill is shown as it is on paper: every wire, and all 80 fixes
 
   // The newest tap was an installer for the last system.
   first = office.systems[0]
-  thumb.correct(tab, 1, office.label(first))
+  correct(tab, 1, office.label(first))
   corrected = taps[..taps.size - 1] + [Tap.borrowed(first, :installer)]
   expect_fixes(tab, paper.plan_of(office.listings), corrected)
 }

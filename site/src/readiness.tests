@@ -1,7 +1,7 @@
 // The line's words and place. test/offline.py tries whether they're true, with a real worker.
 import test_tabs { BrowserTab, css, open_tab, wait }
 import ./offline_copy { OfflineCopy }
-import ./thumb { restore, scores }
+import ./page_steps { restore, scores }
 
 with test_tabs
 

@@ -1,5 +1,5 @@
 import ./drill { Tap }
-import ./helpers { borrowed, drill_of, restore_all, restored }
+import ./drills_and_offices { borrowed, drill_of, restore_all, restored }
 import ./sample { sample_office }
 
 test "a clean drill has a short report" {

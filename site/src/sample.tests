@@ -1,4 +1,4 @@
-import ./helpers { named }
+import ./drills_and_offices { named }
 import ./wording { in_words }
 
 fn lost_with(label: Str) -> List<Text> {

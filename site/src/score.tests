@@ -1,4 +1,4 @@
-import ./helpers {
+import ./drills_and_offices {
   Pick, Place, borrowed, drill_of, named, restore_all, restore_all_but, restored, taps_of,
 }
 import ./sample { sample_office }

@@ -2,8 +2,8 @@
 import json
 import random
 import test_tabs { BrowserTab, css, open_tab, wait }
-import ./helpers { borrowed, drill_of, restored }
-import ./thumb { borrow, choice, log_line, notices, restore, scores, undo }
+import ./drills_and_offices { borrowed, drill_of, restored }
+import ./page_steps { borrow, choice, log_line, notices, restore, scores, undo }
 
 with test_tabs
 

@@ -2,8 +2,8 @@ import json
 import random
 import test_tabs { BrowserTab, css, open_tab, role }
 import ./drill { Drill }
+import ./page_steps { borrow, cancel_sheet, choose, open_line, restore, save_office, scores, undo }
 import ./sample { Sample }
-import ./thumb { borrow, cancel_picker, choose, open_line, restore, save_office, scores, undo }
 import ./wording
 
 with test_tabs
@@ -29,7 +29,7 @@ fn take_step(tab: BrowserTab, step: Step, system: Sample) {
     :correct => if has_taps {
       open_line(tab, 1)
       is_offered = tab.count(css("dialog :enabled b", text: system.label)) == 1
-      if is_offered { choose(tab, system.label) } else { cancel_picker(tab) }
+      if is_offered { choose(tab, system.label) } else { cancel_sheet(tab) }
     }
     :new_drill => if has_taps {
       for label in ["Log", "New drill", "Clear it all"] { tab.click(label) }

@@ -1,4 +1,4 @@
-import ./helpers { Shape, office_of, random_office }
+import ./drills_and_offices { Shape, office_of, random_office }
 import ./sample { sample_office }
 
 // Every point along the wire, one unit apart.

@@ -2,12 +2,9 @@
 import json
 import test_tabs { BrowserTab, css, open_tab, role, wait }
 import ./drill { Tap }
-import ./helpers { borrowed, drill_of, restored }
+import ./drills_and_offices { borrowed, drill_of, restored }
 import ./office_text
-import ./thumb {
-  borrow, choice, choose, correct, notices, open_editor, open_line, open_picker, restore, resume,
-  save_office, scores, undo,
-}
+import ./page_steps { borrow, choice, choose, correct, is_within, notices, open_editor, open_line, open_picker, restore, resume, save_office, scores, undo }
 
 with test_tabs
 
@@ -164,7 +161,7 @@ test "a tap that brings in another tab's larger office scrolls to its system the
   save_unheard(tab, "{List.filled_by(19, place => "Rack {place}").join("\n")}\nPower", [])
   restore(tab, ["Power"])
   name = tab.bounding_box(css(".part .name", text: "Power"))
-  expect thumb.is_within(name, tab.bounding_box(css(".window")))
+  expect is_within(name, tab.bounding_box(css(".window")))
 }
 
 test "whatever a tab has missed, and even if it can't save, it names a correction only if it made one" {

@@ -31,7 +31,8 @@ pub fn borrow(tab: BrowserTab, label: Str, item: Str) {
   wait(500ms)
 }
 
-pub fn cancel_picker(tab: BrowserTab) {
+// This closes the picker or the correction sheet, whichever is open.
+pub fn cancel_sheet(tab: BrowserTab) {
   tab.click("Cancel")
   wait(500ms)
 }

@@ -1,5 +1,5 @@
+// Taps, drills and offices, both fixed and generated, for the tests to share.
 import random
-import ./copier { Copier }
 import ./drill { Drill, Item, Tap }
 import ./office { Listing, Office, System }
 import ./sample { sample_office }
@@ -77,10 +77,4 @@ pub fn random_office(seed: u32) -> Office {
 
   dice.shuffle(edit lines)
   arranged(lines)
-}
-
-pub data LockedClipboard {}
-
-pub LockedClipboard is Copier {
-  fn write(self, _text: Str) -> Copier.write { :refused }
 }
