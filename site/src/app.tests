@@ -1,7 +1,6 @@
-import json
 import test_tabs { css, open_tab, role }
 import ./drills_and_offices { borrowed, drill_of, restored }
-import ./page_steps { restore, scores, undo }
+import ./page_steps { restore, save_elsewhere, scores, tap_at, undo }
 
 with test_tabs
 
@@ -52,8 +51,7 @@ test "Undo in a tab that slept through a borrowing doesn't take back that borrow
   tab = open_tab("/")
   restore(tab, ["Power"])
   tab.hide()
-  newer = drill_of([restored("Power"), borrowed("Power", :key)])
-  tab.store(:unsent, "drill", json.encode(newer), is_heard: false)
+  save_elsewhere(tab, drill_of([restored("Power"), borrowed("Power", :key)]), is_heard: false)
   tab.show()
   expect tab.texts(css(".undo small")) == ["Power restored"]
   undo(tab)
@@ -86,9 +84,7 @@ test "with storage full, Undo is still under her thumb, and the warning stays" {
   tab.set_storage_full(true)
   restore(tab, ["Power", "Network"])
   button = tab.bounding_box(css(".undo"))
-  tab.point_at(css("html"), button.x + button.width * 0.7, button.y + 15)
-  tab.pointer_down()
-  tab.pointer_up()
+  tap_at(tab, css("html"), button.x + button.width * 0.7, button.y + 15)
   restore(tab, ["Vault"])
   expect (scores(tab), tab.has_text(role(:alert), "saved")) == (["2", "2"], true)
 }

@@ -2,7 +2,9 @@
 import test_tabs { BoundingBox, BrowserTab, css, open_tab, wait }
 import ./drill { Item, Tap }
 import ./drills_and_offices { drill_of, office_of }
-import ./page_steps { cancel_sheet, choice, is_within, log_line, notices, open_line, resume }
+import ./page_steps {
+  cancel_sheet, choice, double_tap, is_within, log_line, notices, open_line, resume,
+}
 
 with test_tabs
 
@@ -64,17 +66,6 @@ test "every system in the sheet can be reached by either thumb, and read whole" 
   }
 }
 
-fn double_tap(tab: BrowserTab, target: Str, x: F64, y: F64) {
-  tab.point_at(target, x, y)
-  for _ in 0..2 {
-    tab.pointer_down()
-    tab.pointer_up()
-    wait(150ms)
-  }
-
-  wait(500ms)
-}
-
 test "a double tap opens the sheet or makes one correction, and the Log stays where it was" {
   set_time_limit(120s)
   (width, height) = phones[each(0..3)]
@@ -90,9 +81,11 @@ test "a double tap opens the sheet or makes one correction, and the Log stays wh
   wait(1s)
   top = tab.bounding_box(css(".prose h2")).y
   double_tap(tab, css("html"), leaf.x + 60, spot)
+  wait(500ms)
   expect tab.texts(css("dialog p")) == [log[19]] and tab.texts(css(".event")) == log
 
   double_tap(tab, choice("Domain controller 02"), 5, 5)
+  wait(500ms)
   log[19] = "Domain controller 02 document borrowed"
   expect tab.count(css("dialog")) == 0 and tab.texts(css(".event")) == log
   expect notices(tab)

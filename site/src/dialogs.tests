@@ -2,7 +2,9 @@
 import test_tabs { BrowserTab, css, open_tab, wait }
 import ./copier { Copier }
 import ./locked_clipboard { LockedClipboard }
-import ./page_steps { borrow, cancel_sheet, is_within, open_picker, restore, scores }
+import ./page_steps {
+  borrow, cancel_sheet, double_tap, is_within, open_editor, open_picker, restore, scores, tap_at,
+}
 
 with test_tabs
 with Copier = LockedClipboard {}
@@ -113,13 +115,7 @@ test "a double tap on Save or Cancel, quick or slow, neither scores nor undoes" 
     for gap in [100ms, 800ms] {
       tab.click("Edit systems")
       wait(500ms)
-      tab.point_at(answer, 40, 20)
-      for _ in 0..2 {
-        tab.pointer_down()
-        tab.pointer_up()
-        wait(gap)
-      }
-
+      double_tap(tab, answer, 40, 20, gap: gap)
       expect scores(tab) == ["1", "1"] and tab.count(css("dialog")) == 0
       expect tab.texts(css(".event")) == ["Power restored"]
     }
@@ -129,11 +125,9 @@ test "a double tap on Save or Cancel, quick or slow, neither scores nor undoes" 
 test "a tap outside the editor keeps her text, and Escape closes it only once she has left the box" {
   tab = open_tab("/")
   tab.resize(390, 760)
-  for label in ["Log", "Edit systems"] { tab.click(label) }
+  open_editor(tab)
   tab.type(css("textarea"), "SAN")
-  tab.point_at(css("dialog"), 195, 540)
-  tab.pointer_down()
-  tab.pointer_up()
+  tap_at(tab, css("dialog"), 195, 540)
   tab.press_in(css("textarea"), "escape")
   tab.press("tab")
   expect tab.value(css("textarea")) == "SAN" and tab.is_focused("Use the sample office")

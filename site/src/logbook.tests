@@ -1,5 +1,5 @@
 import test_tabs { css, open_tab, wait }
-import ./page_steps { borrow, restore, scores }
+import ./page_steps { borrow, double_tap, restore, scores }
 
 with test_tabs
 
@@ -55,13 +55,7 @@ test "a slow double tap on Clear it all leaves an empty drill" {
   tab.click("New drill")
   wait(500ms)
   button = tab.bounding_box("Clear it all")
-  tab.point_at("Clear it all", each(button.width - 10, 10), button.height / 2)
-  for _ in 0..2 {
-    tab.pointer_down()
-    tab.pointer_up()
-    wait(800ms)
-  }
-
+  double_tap(tab, "Clear it all", each(button.width - 10, 10), button.height / 2, gap: 800ms)
   expect scores(tab) == ["0", "0"]
   expect tab.is_visible("Service log") and tab.count(css(".event, dialog")) == 0
   expect tab.is_disabled(css(".undo"))

@@ -2,7 +2,7 @@
 import random
 import test_tabs { BrowserTab, css, open_tab }
 import ./office_text { text_of }
-import ./page_steps { open_editor, restore, save_office }
+import ./page_steps { open_editor, restore, save_office, start_new_drill }
 import ./sample { sample_office }
 
 with test_tabs
@@ -107,7 +107,7 @@ test "however she leaves the box and whatever she does next, only Cancel, Save o
       :new_drill => {
         tab.click("Systems")
         restore(tab, [tab.texts(css(".system h2"))[0]])
-        for label in ["Log", "New drill", "Clear it all"] { tab.click(label) }
+        start_new_drill(tab)
       }
       :edit_in_another_tab => {
         saved = offices[dice.below(3)]

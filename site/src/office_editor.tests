@@ -1,7 +1,8 @@
 // The ticket's cases.
 import test_tabs { BrowserTab, css, open_tab, role, wait }
 import ./page_steps {
-  borrow, cancel_sheet, open_editor, open_picker, restore, save_office, scores, undo,
+  borrow, cancel_sheet, open_editor, open_picker, restore, save_office, scores, start_new_drill,
+  undo,
 }
 
 with test_tabs
@@ -198,7 +199,7 @@ test "her office outlasts a reload and a new drill, and the sample returns only 
   undo(tab)
   tab.reload()
   expect (scores(tab), totals(tab)) == (["8", "5"], ["of 8", "of 8"])
-  for label in ["Log", "New drill", "Clear it all"] { tab.click(label) }
+  start_new_drill(tab)
   tab.reload()
   expect (scores(tab), totals(tab)) == (["0", "0"], ["of 8", "of 8"])
 
@@ -245,7 +246,7 @@ test "an office that was saved with a name that's now refused still opens, with 
   tab.reload()
   expect tab.texts(css(".system h2")) == ["SAN", "Hosts; SAN"]
   expect scores(tab) == ["2", "2"] and tab.count(role(:alert)) == 0
-  for label in ["Log", "New drill", "Clear it all"] { tab.click(label) }
+  start_new_drill(tab)
   save_office(tab, "SAN / Hosts: SAN")
   expect office_in_use(tab) == "SAN\nHosts: SAN"
 }

@@ -58,6 +58,10 @@ pub fn correct(tab: BrowserTab, number: Int, label: Str) {
   choose(tab, label)
 }
 
+pub fn start_new_drill(tab: BrowserTab) {
+  for label in ["Log", "New drill", "Clear it all"] { tab.click(label) }
+}
+
 pub fn open_editor(tab: BrowserTab) {
   for label in ["Log", "Edit systems"] { tab.click(label) }
 }
@@ -69,9 +73,30 @@ pub fn save_office(tab: BrowserTab, typed: Str) {
   tab.click("Save")
 }
 
+// Presses a point of the target, and leaves the browser to work out what's there.
+pub fn tap_at(tab: BrowserTab, target: Str, x: F64, y: F64) {
+  tab.point_at(target, x, y)
+  tab.pointer_down()
+  tab.pointer_up()
+}
+
+// The second tap lands on whatever has come under the first by then.
+pub fn double_tap(tab: BrowserTab, target: Str, x: F64, y: F64, gap: Duration = 150ms) {
+  tap_at(tab, target, x, y)
+  wait(gap)
+  tab.pointer_down()
+  tab.pointer_up()
+  wait(gap)
+}
+
+// Saves a drill as another tab would. This one misses that if it's asleep, or too busy.
+pub fn save_elsewhere(tab: BrowserTab, saved: Drill, is_heard: Bool = true) {
+  tab.store(:unsent, "drill", json.encode(saved), is_heard: is_heard)
+}
+
 // Opens the page on a drill that she saved earlier.
 pub fn resume(tab: BrowserTab, saved: Drill) {
-  tab.store(:unsent, "drill", json.encode(saved))
+  save_elsewhere(tab, saved)
   tab.reload()
 }
 

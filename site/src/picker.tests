@@ -1,5 +1,7 @@
 import test_tabs { css, open_tab, wait }
-import ./page_steps { borrow, cancel_sheet, open_picker, restore, restore_everything, scores, undo }
+import ./page_steps {
+  borrow, cancel_sheet, double_tap, open_picker, restore, restore_everything, scores, undo,
+}
 
 with test_tabs
 
@@ -72,13 +74,7 @@ test "a double tap on Cancel doesn't reach the Undo button that's behind it" {
   tab.resize(390, 760)
   restore(tab, ["Power"])
   open_picker(tab, "Vault")
-  tab.point_at("Cancel", 330, 20)
-  for _ in 0..2 {
-    tab.pointer_down()
-    tab.pointer_up()
-    wait(150ms)
-  }
-
+  double_tap(tab, "Cancel", 330, 20)
   wait(500ms)
   expect tab.count(css("dialog")) == 0
   expect scores(tab) == ["1", "1"]

@@ -1,5 +1,4 @@
 // No claim says what a view draws, so these read the whole page back, and compare it with paper.
-import json
 import random
 import test_tabs { BrowserTab, css, open_tab }
 import ./drill { Drill, Item, Tap }
@@ -9,7 +8,9 @@ import ./drills_and_offices {
 }
 import ./office { Listing, Office, System }
 import ./office_text
-import ./page_steps { borrow, cancel_sheet, choose, correct, open_line, restore, resume, save_office, scores, undo }
+import ./page_steps {
+  borrow, cancel_sheet, choose, correct, open_line, restore, resume, save_office, scores, undo,
+}
 import ./paper { Line, Plan }
 import ./sample { Sample }
 
@@ -119,8 +120,7 @@ test "any drill is shown as it is on paper, before an undo and after it" (
   saved = drill_of(restore_all_but(down) + taps_of(extra))
   taps = saved.entries.map(entry => entry.tap)
   tab = open_tab("/")
-  tab.store(:unsent, "drill", json.encode(saved))
-  tab.reload()
+  resume(tab, saved)
   expect_systems(tab, plan, taps)
   expect_fixes(tab, plan, taps)
   undo(tab)

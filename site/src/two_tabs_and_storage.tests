@@ -1,18 +1,19 @@
 // An edit or a correction, while another tab or a full or damaged storage is in play.
-import json
 import test_tabs { BrowserTab, css, open_tab, role, wait }
 import ./drill { Tap }
 import ./drills_and_offices { borrowed, drill_of, restored }
 import ./office_text
-import ./page_steps { borrow, choice, choose, correct, is_within, notices, open_editor, open_line, open_picker, restore, resume, save_office, scores, undo }
+import ./page_steps {
+  borrow, choice, choose, correct, is_within, notices, open_editor, open_line, open_picker, restore,
+  resume, save_elsewhere, save_office, scores, start_new_drill, undo,
+}
 
 with test_tabs
 
 fn names(tab: BrowserTab) -> List<Text> { tab.texts(css(".part .name")) }
 
 fn save_unheard(tab: BrowserTab, typed: Str, taps: [Tap]) {
-  newer = drill_of(taps, office: office_text.parse(typed))
-  tab.store(:unsent, "drill", json.encode(newer), is_heard: false)
+  save_elsewhere(tab, drill_of(taps, office: office_text.parse(typed)), is_heard: false)
 }
 
 test "a tap in a tab that missed an edit goes to the system of that name" {
@@ -129,7 +130,7 @@ test "the sheet closes if another tab undoes its tap, corrects it or starts a ne
   match each(1, 2, 3) {
     1 => undo(second)
     2 => correct(second, 1, "Vault")
-    else => for label in ["Log", "New drill", "Clear it all"] { second.click(label) }
+    else => start_new_drill(second)
   }
 
   expect first.count(css("dialog")) == 0 and first.is_visible("Service log")

@@ -1,9 +1,10 @@
 // Undo's pause, and the words that say what Undo or a correction did.
-import json
 import random
 import test_tabs { BrowserTab, css, open_tab, wait }
 import ./drills_and_offices { borrowed, drill_of, restored }
-import ./page_steps { borrow, choice, log_line, notices, restore, scores, undo }
+import ./page_steps {
+  borrow, choice, log_line, notices, restore, save_elsewhere, scores, start_new_drill, undo,
+}
 
 with test_tabs
 
@@ -55,8 +56,7 @@ test "a tab that has missed a save says that it took a tap back only if it did" 
   (newest, words) = cases[each(0, 1)]
   tab = open_tab("/")
   restore(tab, ["Power"])
-  newer = drill_of([restored("Network"), restored(newest)])
-  tab.store(:unsent, "drill", json.encode(newer), is_heard: false)
+  save_elsewhere(tab, drill_of([restored("Network"), restored(newest)]), is_heard: false)
   undo(tab)
   expect notices(tab) == words
 }
@@ -67,11 +67,7 @@ test "the longest words are in sight in each section, and cover or move no butto
   tab = open_tab("/")
   tab.resize(width, height)
   if each(false, true) { tab.click("Buttons under my left thumb") }
-  tab.store(
-    :unsent,
-    "drill",
-    json.encode(drill_of(List.filled(4, borrowed("Web shop", :document)))),
-  )
+  save_elsewhere(tab, drill_of(List.filled(4, borrowed("Web shop", :document))))
   for section in ["Systems", "Fixes", "Log"] {
     tab.click(section)
     var buttons = tab.bounding_boxes(css("button"))
@@ -174,7 +170,7 @@ fn take_step(tab: BrowserTab, step: Step, edit expected: Expected) {
       expected.let_pass(300ms)
     }
     :new_drill => if not expected.log.is_empty() {
-      for label in ["New drill", "Clear it all"] { tab.click(label) }
+      start_new_drill(tab)
       expected = Expected {}
     }
   }

@@ -2,7 +2,9 @@ import json
 import random
 import test_tabs { BrowserTab, css, open_tab, role }
 import ./drill { Drill }
-import ./page_steps { borrow, cancel_sheet, choose, open_line, restore, save_office, scores, undo }
+import ./page_steps {
+  borrow, cancel_sheet, choose, open_line, restore, save_office, scores, start_new_drill, undo,
+}
 import ./sample { Sample }
 import ./wording
 
@@ -31,9 +33,7 @@ fn take_step(tab: BrowserTab, step: Step, system: Sample) {
       is_offered = tab.count(css("dialog :enabled b", text: system.label)) == 1
       if is_offered { choose(tab, system.label) } else { cancel_sheet(tab) }
     }
-    :new_drill => if has_taps {
-      for label in ["Log", "New drill", "Clear it all"] { tab.click(label) }
-    }
+    :new_drill => if has_taps { start_new_drill(tab) }
     :edit_office => {
       others = Sample.all[..3].filter(other => other != system).map(other => "{other.label}")
       save_office(tab, "{system.label} / {others.join(" / ")}")
