@@ -22,7 +22,7 @@ fn verdict(tab: BrowserTab, system: Sample) -> Text {
   tab.texts(css(".verdict"))[Int(system)]
 }
 
-// The ticket's case 1, up to its correction.
+// Five systems are restored a minute apart, and the third was a slip.
 fn phones_corrected_to_vault() -> BrowserTab {
   tab = open_tab("/")
   for label in ["Power", "Network", "Phones", "Logins", "Backups"] {
@@ -51,7 +51,7 @@ test "a corrected Restored keeps its time and its place, and outlasts a reload" 
   }
 }
 
-// Case 2, up to its correction.
+// That drill goes on, with a borrowing that also went to the wrong system.
 fn password_corrected_to_backups() -> BrowserTab {
   tab = phones_corrected_to_vault()
   tab.click("Systems")

@@ -2,7 +2,7 @@ import test_tabs { css, open_tab, role }
 import ./page_steps { scores, undo }
 import ./wording
 
-test "a drill that the last release saved opens in the sample office, with no warning"
+test "a drill from before offices could be edited opens in the sample office, with no warning"
     with test_tabs {
   saved = [
     `{"restored":"power"}`, `{"restored":"network"}`, `{"restored":"vault"}`,

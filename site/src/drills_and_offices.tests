@@ -44,7 +44,7 @@ pub fn restore_all_but(down: [Place], office: Office = sample_office) -> List<Ta
 
 fn arranged(lines: [Listing]) -> Office { Office.arranged(lines) else panic("it has no loop") }
 
-// The ticket's four extreme offices, and one with every wire that it could have.
+// The extremes of an office's size and wiring.
 pub type Shape = single | unwired | chain | last_needs_all | fully_wired
 
 // Each name has 20 characters, and some are as wide as letters get.

@@ -1,4 +1,4 @@
-// The ticket's cases.
+// Typing her own office, and what that does to the drill.
 import test_tabs { BrowserTab, css, open_tab, role, wait }
 import ./page_steps {
   borrow, cancel_sheet, open_editor, open_picker, restore, save_office, scores, start_new_drill,

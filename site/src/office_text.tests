@@ -76,7 +76,7 @@ expect outcome("ERP: DNS / DNS: Hosts / Hosts: SAN, Power / SAN: DNS / Power")
 expect outcome("M: A / X: Y, M / Y: X / A: A") == "Line 2: X relies on itself, through Y."
 expect outcome("A: A, D / B: A / C: B / D: C") == "Line 1: A relies on itself, through B, C and D."
 
-// The ticket's rules for a text in which line `n` is the system "Sn", and needs `wires[n]`.
+// What README.md asks for, if line `n` of the text is the system "Sn", and needs `wires[n]`.
 fn expected_outcome(wires: [List<Int>]) -> Text {
   all = List.filled_by(wires.size, place => place)
   var relies = wires.map(needs => all.map(other => needs.has(other)))

@@ -95,7 +95,7 @@ test "the longest words are in sight in each section, and cover or move no butto
 // A correction's line counts from the top, and goes round if the Log is shorter.
 type Step = undo | restore(Literal) | borrow(Literal) | correct(line: Int, to: Literal) | new_drill
 
-// The ticket's rules, with a stopwatch. It calls none of the page's code.
+// README.md's rules, with a stopwatch. It calls none of the page's code.
 data Expected {
   log: List<Text> = [],
   words: List<Text> = [],

@@ -39,6 +39,8 @@ fn take_step(tab: BrowserTab, step: Step, system: Sample) {
       save_office(tab, "{system.label} / {others.join(" / ")}")
       tab.click("Systems")
     }
+    // Our warnings have no such button, but Stet's own notice does, and then it never comes back.
+    // This step is what fails if that notice is ever put in their place.
     :dismiss => if tab.is_visible("Dismiss") { tab.click("Dismiss") }
     :fill_storage => tab.set_storage_full(true)
     :free_storage => tab.set_storage_full(false)
