@@ -1,7 +1,9 @@
 import test_tabs { BoundingBox, BrowserTab, css, open_tab, wait }
 import ./drills_and_offices { Shape, drill_of, office_of }
 import ./office_text
-import ./page_steps { borrow, correct, is_within, open_picker, restore, resume, undo }
+import ./page_steps {
+  borrow, correct, is_within, notices, open_picker, restore, resume, save_office, scores, undo,
+}
 import ./sample { Sample }
 
 with test_tabs
@@ -127,4 +129,24 @@ test "the words about a correction don't hide the name that she chose, however l
 
   wait(5s)
   expect tab.bounding_box(css(".window")) == window and circuit(tab).y == window.y
+}
+
+test "the diagram has its full height again as soon as other words replace the long ones" {
+  set_time_limit(120s)
+  (first, third) = ("{"W".repeat(19)}1", "{"W".repeat(19)}3")
+  tab = open_tab("/")
+  tab.resize(320, 568)
+  save_office(tab, "{first} / B / {third}")
+  tab.click("Systems")
+  restore(tab, [first, "B"])
+  window = tab.bounding_box(css(".window"))
+  correct(tab, 2, third)
+  (name, words) =
+    (tab.bounding_box(css(".part .name", text: third)), tab.bounding_box(css(".notice")))
+  expect is_in_sight(tab, third) and name.y + name.height <= words.y
+  expect tab.bounding_box(css(".window")).height < window.height
+  undo(tab)
+  expect (scores(tab), notices(tab)) == (["1", "1"], ["Took back: B restored"])
+  expect words.height == 2 * tab.bounding_box(css(".notice")).height
+  expect tab.bounding_box(css(".window")) == window
 }

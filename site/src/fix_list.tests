@@ -91,6 +91,26 @@ test "a system that's down and has four fixes says that it's down at the last of
   ])
 }
 
+test "a row names what its system is waiting for, and so does its fix once it has borrowed" {
+  tab = open_tab("/")
+  payroll = css(".system:nth-child(11) .verdict")
+  restore(tab, ["Payroll"])
+  expect tab.texts(payroll) == ["Waiting for Power and 6 more"]
+  restore(tab, ["Power", "Network", "Vault", "Logins"])
+  expect tab.texts(payroll) == ["Waiting for Backups and 2 more"]
+  restore(tab, ["Backups"])
+  expect (scores(tab), tab.texts(payroll)) == (["6", "5"], ["Waiting for Files and Database"])
+  borrow(tab, "Payroll", "Installer")
+  borrow(tab, "Vault", "Key")
+  expect (scores(tab), tab.texts(payroll)) == (["6", "2"], ["Borrowed installer"])
+  expect_outlooks(tab, [
+    "Real score after fix 1: 5 of 12.",
+    "Real score after fixes 1 and 2: 5 of 12. Still to restore: Files and Database.",
+  ])
+  expect tab.texts(css(".fix h3, .damage"))
+    == ["Vault: key borrowed once", "9 out", "Payroll: installer borrowed once", "1 out"]
+}
+
 test "the list follows undo, back to when there was nothing to copy" {
   tab = open_tab("/")
   restore(tab, ["Power"])

@@ -54,6 +54,23 @@ test "Cancel drops her text, and Back with no change leaves none" {
   expect reopen(tab) == (text_of(sample_office), false)
 }
 
+test "only text that Back has kept is called unsaved, and only while it differs from the office" {
+  tab = open_tab("/")
+  save_office(tab, "SAN")
+  open_editor(tab)
+  tab.type(css("textarea"), "DNS")
+  expect not tab.is_visible(unsaved)
+  press_back(tab)
+  expect reopen(tab) == ("DNS", true)
+  tab.type(css("textarea"), "SAN")
+  expect not tab.is_visible(unsaved)
+  tab.type(css("textarea"), "san")
+  expect tab.is_visible(unsaved)
+  press_back(tab)
+  tab.reload()
+  expect reopen(tab) == ("SAN", false)
+}
+
 type Typing = nothing | an_office | a_refused_office | the_saved_office | the_sample
 type Leaving = back | cancel | save | reload
 type Errand = stay | visit_fixes | new_drill | edit_in_another_tab

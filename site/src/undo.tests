@@ -1,9 +1,10 @@
 // Undo's pause, and the words that say what Undo or a correction did.
 import random
-import test_tabs { BrowserTab, css, open_tab, wait }
+import test_tabs { BrowserTab, css, open_tab, role, wait }
 import ./drills_and_offices { borrowed, drill_of, restored }
 import ./page_steps {
-  borrow, choice, log_line, notices, restore, save_elsewhere, scores, start_new_drill, undo,
+  borrow, choice, correct, log_line, notices, restore, save_elsewhere, save_office, scores,
+  start_new_drill, undo,
 }
 
 with test_tabs
@@ -49,6 +50,29 @@ test "the words go when another tab changes the drill" {
   expect notices(first) == ["Took back: Power restored"]
   restore(second, ["Power"])
   expect notices(first) == []
+}
+
+test "a refused Save leaves the words, and one that works ends them even if it changes nothing" {
+  tab = open_tab("/")
+  restore(tab, ["Power", "Vault"])
+  undo(tab)
+  save_office(tab, "SAN")
+  expect tab.texts(role(:alert)) == ["Power has taps in this drill, so it must stay."]
+  expect notices(tab) == ["Took back: Vault restored"]
+  tab.click("Use the sample office")
+  expect tab.count(role(:alert)) == 0 and notices(tab) == ["Took back: Vault restored"]
+  tab.click("Save")
+  expect (scores(tab), notices(tab)) == (["1", "1"], [])
+}
+
+test "keeping the drill leaves the words, and clearing it ends them at once" {
+  tab = open_tab("/")
+  restore(tab, ["Power"])
+  correct(tab, 1, "Vault")
+  for label in ["New drill", "Keep this drill"] { tab.click(label) }
+  expect (scores(tab), notices(tab)) == (["1", "1"], ["Corrected from Power to Vault"])
+  start_new_drill(tab)
+  expect (scores(tab), notices(tab)) == (["0", "0"], [])
 }
 
 test "a tab that has missed a save says that it took a tap back only if it did" {

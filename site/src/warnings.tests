@@ -112,3 +112,16 @@ test "if the saved drill is damaged while the page is open, hers isn't called a 
   tab.reload()
   expect scores(tab) == ["2", "2"] and tab.count(role(:alert)) == 0
 }
+
+test "a thumb that can't be kept is still used, and its warning gives way to the drill's" {
+  tab = open_tab("/")
+  tab.resize(390, 760)
+  tab.set_storage_full(true)
+  tab.click("Buttons under my left thumb")
+  expect tab.bounding_box("Power restored").x < 20
+  expect tab.texts(role(:alert)) == ["Your choice of thumb couldn't be kept for next time."]
+  restore(tab, ["Power"])
+  expect scores(tab) == ["1", "1"]
+  expect tab.texts(role(:alert))
+    == ["This drill isn't being saved. Copy the fixes before you leave the page."]
+}

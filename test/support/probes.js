@@ -113,6 +113,7 @@ window.probes = (() => {
     },
 
     texts: selector => all(selector).map(element => element.textContent),
+    boxes: selector => all(selector).map(element => boxOf(element).toJSON()),
 
     async reach(label) {
       control(label).scrollIntoView({ block: "nearest" });
