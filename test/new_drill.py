@@ -6,20 +6,10 @@ import unittest
 
 sys.dont_write_bytecode = True
 from support.phone import SCREENS, Screen, with_either_thumb
+from support.walks import tap_twice_on_each_spot
 
 
-def tap_twice_on_each_spot(phone, gaps):
-    phone.tap("Power restored", "Network restored", "Log")
-    for across, down in [(0.5, 0.5), (0.04, 0.1), (0.96, 0.1), (0.04, 0.9), (0.96, 0.9)]:
-        phone.double_tap("New drill", across, down, gaps)
-        phone.expect_scores(2, 2)
-        if phone.probe("texts", "dialog"):
-            phone.tap("Keep this drill")
-    phone.tap("New drill", "Clear it all")
-    phone.expect_scores(0, 0)
-
-
-def drawn_screens(count):
+def screens_of_any_size(count):
     """Anything from a split screen to a desktop, with the small ones the likeliest."""
     dice = random.Random(1)
     return [
@@ -35,7 +25,7 @@ def try_each_screen(phone, has_warning):
     phone.tap("Power restored", "Log", "New drill")
     assert len(phone.probe("texts", ".controls > [role=alert]")) == has_warning
     covered = []
-    for screen in SCREENS + drawn_screens(150):
+    for screen in SCREENS + screens_of_any_size(150):
         phone.set_screen(screen)
         if phone.probe("overlaps", "Clear it all", "New drill"):
             covered.append(screen)

@@ -69,12 +69,14 @@ window.probes = (() => {
   const isClearOf = (element, selector) =>
     !all(selector).some(other => overlap(boxOf(other), boxOf(element)));
 
-  function* layoutFaults() {
+  function* scoreFaults() {
     for (const score of all(".score")) {
       if (!isInSight(score) || !isLegible(score)) yield "a score is cut";
       if (!isClearOf(score, ".controls, .thumb-sheet")) yield "a list is over a score";
     }
+  }
 
+  function* diagramFaults() {
     const [pane, circuit] = all(".window, .circuit");
     pane.scrollTo(0, 0);
     const shows = box => boxOf(box).height >= 20 && isInSight(box);
@@ -84,9 +86,13 @@ window.probes = (() => {
     if (getComputedStyle(pane).overflow != "auto" && !holds(boxOf(pane), boxOf(circuit))) {
       yield "the diagram doesn't scroll to the rest";
     }
+  }
 
+  function* editorFaults() {
     if (all(".text-box").some(box => boxOf(box).height < 40)) yield "the editor has no two lines";
+  }
 
+  function* doubleTapFaults() {
     // The second half of a double tap mustn't cancel or replace her text.
     for (const button of all(".editor button")) {
       if (!isClearOf(button, ".leaf-buttons > :first-child")) yield "a button is over Edit systems";
@@ -96,13 +102,18 @@ window.probes = (() => {
     for (const part of all(".corrector, :is(.editor, .confirm, .by-hand) button")) {
       if (!isClearOf(part, ".undo")) yield "an answer is over Undo";
     }
+  }
 
+  function* buttonFaults() {
     for (const element of controls()) {
       const label = element.ariaLabel ?? element.textContent;
       if (!isReachable(element)) yield `"${label}" is out of reach`;
       if (!isLegible(element)) yield `"${label}" is cut`;
     }
   }
+
+  // The last of these scrolls to each button in turn.
+  const layoutChecks = [scoreFaults, diagramFaults, editorFaults, doubleTapFaults, buttonFaults];
 
   return {
     async settle() {
@@ -123,7 +134,7 @@ window.probes = (() => {
 
     overlaps: (...labels) => overlap(...labels.map(label => boxOf(control(label, all("button"))))),
 
-    layoutFaults: () => [...new Set(layoutFaults())],
+    layoutFaults: () => [...new Set(layoutChecks.flatMap(check => [...check()]))],
 
     // The size that each piece of text is drawn at.
     lettering() {
