@@ -1,5 +1,6 @@
-// The drill that's under way, with its office. It's saved at each tap, correction and edit, and
-// only this file can change it.
+// The drill that's under way, with its office. Only this file can change it, and each change is
+// saved at once. Two things follow from those changes, and so are here too: the words that say what
+// Undo or a correction did, and Undo's pause.
 import storage
 import widgets/dialog
 import ./drill { Drill, LogLine, Tap }
@@ -18,7 +19,7 @@ live store = storage.slot(
   Drill(sample_office),
   area: :unsent,
   shows_notice: false,
-  on.outside_change: @notice = none,
+  on.outside_change: announce.stop(),
 )
 
 pub live current = @store.value
@@ -26,36 +27,17 @@ pub live office = @current.office
 pub live is_unsaved = @store.has_failed
 pub live is_unreadable = @store.is_unreadable
 
-// What Undo or a correction has just done, until she's had time to read that or the drill changes
-// again.
-pub var notice: Text? = none
+var announced = ""
 
-pub fn record(tap: Tap) {
-  now = Clock.now()
-  has_counted = @store.change(it => {
-    size_before = it.entries.size
-    it = it.after_tap(tap, now)
-    it.entries.size > size_before
-  })
+// What Undo or a correction has just done. The words end when she's had time to read them, when the
+// drill changes in this tab or another, and at any Save that works.
+pub live notice: Text? = if announce.running { @announced } else { none }
 
-  if has_counted {
-    pause_undo.stop()
-    @notice = none
-  }
-}
+action announce(words: Text) {
+  restart if running
 
-pub fn undo(named: Tap) {
-  if pause_undo.running { return }
-  has_undone = @store.change(it => {
-    size_before = it.entries.size
-    it = it.after_undo(named)
-    it.entries.size < size_before
-  })
-
-  if has_undone {
-    pause_undo()
-    announce("Took back: {wording.tap_name(@office, named)}")
-  }
+  @announced = words
+  await sleep(reading_time)
 }
 
 // While this runs, a tap on Undo is taken for a thumb that bounced.
@@ -65,12 +47,31 @@ action pause_undo() {
   await sleep(undo_pause)
 }
 
-action announce(words: Text) {
-  restart if running
+// Takes a step from the newest saved drill, which may have taps that this tab hasn't heard of.
+// Returns whether that changed it.
+fn change<E>(step: pure fn(Drill) -> Drill fails E) -> ignorable Bool fails E {
+  has_changed = @store.change(it => {
+    after = step(it)
+    is_different = after != it
+    it = after
+    is_different
+  })
 
-  @notice = words
-  await sleep(reading_time)
-  @notice = none
+  if has_changed { announce.stop() }
+  has_changed
+}
+
+pub fn record(tap: Tap) {
+  now = Clock.now()
+  if change(it => it.after_tap(tap, now)) { pause_undo.stop() }
+}
+
+pub fn undo(named: Tap) {
+  if pause_undo.running { return }
+  if change(it => it.after_undo(named)) {
+    pause_undo()
+    announce("Took back: {wording.tap_name(@office, named)}")
+  }
 }
 
 // Returns whether the drill changed.
@@ -79,13 +80,7 @@ pub fn correct(line: LogLine, system: System) -> Bool {
 
   // Even a save that changes nothing could raise a warning.
   if system == from { return false }
-  has_corrected = @store.change(it => {
-    corrected = it.after_correction(line, system)
-    has_changed = corrected != it
-    it = corrected
-    has_changed
-  })
-
+  has_corrected = change(it => it.after_correction(line, system))
   if has_corrected {
     announce("Corrected from {@office.label(from)} to {@office.label(system)}")
   }
@@ -93,11 +88,12 @@ pub fn correct(line: LogLine, system: System) -> Bool {
   has_corrected
 }
 
-// It's judged against the newest saved drill, which may have taps that this tab hasn't heard of.
 pub fn save_office(typed: Str) fails Refusal {
   edited = office_text.parse(typed)
-  @store.change(it => it = it.after_edit(edited))
-  @notice = none
+  change(it => it.after_edit(edited))
+
+  // The words end even if the office is as it was.
+  announce.stop()
 }
 
 pub fn offer_new_drill() {
@@ -112,7 +108,4 @@ pub fn offer_new_drill() {
   if has_agreed { erase() }
 }
 
-fn erase() {
-  @store.change(it => it = Drill(it.office))
-  @notice = none
-}
+fn erase() { change(it => Drill(it.office)) }
