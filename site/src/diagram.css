@@ -14,39 +14,13 @@ figure {
     var(--plate);
 }
 
-/* The sample office just fills this. Any other is drawn to the same scale, and scrolls if it must. */
-.sheet {
-  width: 100%;
-  min-height: 0;
-  max-height: 25dvh;
-  aspect-ratio: 372 / 148;
-  container-type: size;
-}
-
-.window { display: flex; height: calc(100cqh - var(--covered)) }
-
 .circuit {
-  --unit: min(100cqw / 372, 100cqh / 148);
+  --unit: min(100cqw / var(--board-width), 100cqh / var(--board-height));
   flex: none;
   width: calc(var(--width) * var(--unit));
   max-width: none;
   height: calc(var(--height) * var(--unit));
   margin: auto;
-}
-
-/* An edge has a shadow while there's more beyond it. At the end, a cover scrolls over the shadow. */
-.scrolls {
-  --shade: color-mix(in srgb, var(--ink) 35%, transparent);
-  overflow: auto;
-  overscroll-behavior: contain;
-  scrollbar-width: thin;
-  background:
-    linear-gradient(to right, var(--plate) 60%, transparent) left / 20px 100% no-repeat local,
-    linear-gradient(to left, var(--plate) 60%, transparent) right / 20px 100% no-repeat local,
-    linear-gradient(to top, var(--plate) 60%, transparent) bottom / 100% 20px no-repeat local,
-    linear-gradient(to right, var(--shade), transparent) left / 12px 100% no-repeat,
-    linear-gradient(to left, var(--shade), transparent) right / 12px 100% no-repeat,
-    linear-gradient(to top, var(--shade), transparent) bottom / 100% 12px no-repeat;
 }
 
 /* This leaves a gap in any wire that passes beneath, so a crossing doesn't look like a joint. */
@@ -135,7 +109,6 @@ i {
 
 @media (min-width: 520px) and (orientation: landscape) {
   figure { border-bottom: 0 }
-  .sheet { max-height: none }
 }
 
 @media (min-width: 960px) and (min-height: 576px) {

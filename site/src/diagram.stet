@@ -1,28 +1,21 @@
 // The wiring diagram. Current flows out of each system that would really be back.
-import ./diagram_scroll
+import ./diagram_scroll { Pane, name_id }
 import ./drill { Drill }
 import ./office { System }
 import ./sample { Sample, namesake }
 import ./score
-import ./wiring { Frame, Layout, Wire, margin, row_height, sheet_height, sheet_width, top_margin }
+import ./wiring { Frame, Layout, Wire, board_height, board_width, margin, row_height, top_margin }
 import ./wording
 
 // Whatever rests on `at_risk` is outlined, to show what a borrowing there would cost.
 pub view Diagram(drill: Drill, at_risk: System?) {
   live layout = Layout(drill.office)
-  live is_oversized = @layout.width > sheet_width or @layout.height > sheet_height
+  live is_oversized = @layout.width > board_width or @layout.height > board_height
 
   <figure>
-    <div class="sheet">
-      <div
-        id="diagram"
-        class="window"
-        class.scrolls={@is_oversized or diagram_scroll.covered > 0}
-        style.--covered="{diagram_scroll.covered}px"
-      >
-        <Circuit drill={drill} layout={@layout} at_risk={at_risk}/>
-      </div>
-    </div>
+    <Pane is_oversized={@is_oversized}>
+      <Circuit drill={drill} layout={@layout} at_risk={at_risk}/>
+    </Pane>
     <Legend/>
   </figure>
 }
@@ -88,7 +81,7 @@ view Part(drill: Drill, frame: Frame, is_at_risk: Bool, strike_delay_ms: Int) {
     <g transform="translate(0 {(frame.height - row_height) / 2})">
       <text class="part-number" x="5" y="12">"{number}"</text>
       <path class="symbol" d={symbol(namesake(system))} transform="translate({middle} 11)"/>
-      <text id="name-{number}" class="name caps" x={middle} y="31">
+      <text id={name_id(number)} class="name caps" x={middle} y="31">
         {drill.office.label(system)}
       </text>
       if standing is :borrowed | :struck {

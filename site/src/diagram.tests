@@ -78,7 +78,7 @@ test "an extreme office has the sample's room and lettering, and all of it comes
   tab.resize(width, height)
   room = tab.bounding_box(css("figure")).height
   lettering = tab.bounding_boxes(css(".name"))[0].height
-  expect is_within(tab.bounding_box(css(".circuit")), tab.bounding_box(css(".window")))
+  expect is_within(tab.bounding_box(css(".circuit")), tab.bounding_box(css(".pane")))
 
   for shape in [Shape.single, :unwired, :chain, :last_needs_all] {
     office = office_of(shape)
@@ -87,21 +87,21 @@ test "an extreme office has the sample's room and lettering, and all of it comes
     expect_as_laid_out(tab, Layout(office))
     expect parts(tab, "") == office.labels(office.systems)
     expect tab.bounding_box(css("figure")).height <= room
-    (window, start) = (tab.bounding_box(css(".window")), tab.bounding_box(css(".circuit")))
+    (pane, start) = (tab.bounding_box(css(".pane")), tab.bounding_box(css(".circuit")))
     boxes = tab.bounding_boxes(css(".part rect"))
     strikes = tab.bounding_boxes(css(".strike"))
     expect strikes.size == boxes.size
     for place, name in tab.bounding_boxes(css(".name")) {
       expect name.height >= lettering - 0.01 and is_within(name, boxes[place])
-      expect is_within(boxes[place], start) and boxes[place].width < window.width
+      expect is_within(boxes[place], start) and boxes[place].width < pane.width
       expect not strikes.any(strike => strike.overlaps(name))
     }
 
-    tab.scroll_by(css(".window"), 5000, 5000)
+    tab.scroll_by(css(".pane"), 5000, 5000)
     wait(1s)
     end = tab.bounding_box(css(".circuit"))
-    expect start.x >= window.x - 0.5 and start.y >= window.y - 0.5
-    expect end.x + end.width <= window.x + window.width + 1
-    expect end.y + end.height <= window.y + window.height + 1
+    expect start.x >= pane.x - 0.5 and start.y >= pane.y - 0.5
+    expect end.x + end.width <= pane.x + pane.width + 1
+    expect end.y + end.height <= pane.y + pane.height + 1
   }
 }

@@ -12,7 +12,7 @@ expect distance_to_show(0, 40, 100) == 0 and distance_to_show(60, 40, 100) == 0
 expect distance_to_show(-1, 40, 100) == -31 and distance_to_show(61, 40, 100) == 31
 
 fn is_in_sight(tab: BrowserTab, label: Str) -> Bool {
-  is_within(tab.bounding_box(css(".part .name", text: label)), tab.bounding_box(css(".window")))
+  is_within(tab.bounding_box(css(".part .name", text: label)), tab.bounding_box(css(".pane")))
 }
 
 fn circuit(tab: BrowserTab) -> BoundingBox { tab.bounding_box(css(".circuit")) }
@@ -48,9 +48,9 @@ test "the diagram stays where she scrolled it, until she chooses a system that's
   set_time_limit(120s)
   tab = open_chain(390, 760)
   restore(tab, ["System 20"])
-  tab.scroll_by(css(".window"), -5000, 0)
+  tab.scroll_by(css(".pane"), -5000, 0)
   wait(1s)
-  tab.scroll_by(css(".window"), 30, 0)
+  tab.scroll_by(css(".pane"), 30, 0)
   wait(1s)
   scrolled = circuit(tab)
   expect is_in_sight(tab, "System 7") and not is_in_sight(tab, "System 20")
@@ -87,17 +87,17 @@ test "each of the longest names comes into sight, from wherever she left the dia
   tab = open_tab("/")
   tab.resize(width, height)
   resume(tab, drill_of([], office: office))
-  window = tab.bounding_box(css(".window"))
+  pane = tab.bounding_box(css(".pane"))
   for turn in 0..20 {
     if turn % 5 == 0 {
-      tab.scroll_by(css(".window"), 5000, 5000)
+      tab.scroll_by(css(".pane"), 5000, 5000)
       wait(500ms)
     }
 
     label = office.label(office.systems[turn * 7 % 20])
     restore(tab, [label])
     expect (label, is_in_sight(tab, label)) == (label, true)
-    expect tab.bounding_box(css(".window")) == window
+    expect tab.bounding_box(css(".pane")) == pane
   }
 }
 
@@ -119,7 +119,7 @@ test "the words about a correction don't hide the name that she chose, however l
   tab = open_tab("/")
   tab.resize(width, height)
   resume(tab, drill_of([:restored(office.systems[0])], office: office))
-  window = tab.bounding_box(css(".window"))
+  pane = tab.bounding_box(css(".pane"))
   for place in [2, 0, 1, 2] {
     label = office.label(office.systems[place])
     correct(tab, 1, label)
@@ -128,7 +128,7 @@ test "the words about a correction don't hide the name that she chose, however l
   }
 
   wait(5s)
-  expect tab.bounding_box(css(".window")) == window and circuit(tab).y == window.y
+  expect tab.bounding_box(css(".pane")) == pane and circuit(tab).y == pane.y
 }
 
 test "the diagram has its full height again as soon as other words replace the long ones" {
@@ -139,14 +139,14 @@ test "the diagram has its full height again as soon as other words replace the l
   save_office(tab, "{first} / B / {third}")
   tab.click("Systems")
   restore(tab, [first, "B"])
-  window = tab.bounding_box(css(".window"))
+  pane = tab.bounding_box(css(".pane"))
   correct(tab, 2, third)
   (name, words) =
     (tab.bounding_box(css(".part .name", text: third)), tab.bounding_box(css(".notice")))
   expect is_in_sight(tab, third) and name.y + name.height <= words.y
-  expect tab.bounding_box(css(".window")).height < window.height
+  expect tab.bounding_box(css(".pane")).height < pane.height
   undo(tab)
   expect (scores(tab), notices(tab)) == (["1", "1"], ["Took back: B restored"])
   expect words.height == 2 * tab.bounding_box(css(".notice")).height
-  expect tab.bounding_box(css(".window")) == window
+  expect tab.bounding_box(css(".pane")) == pane
 }

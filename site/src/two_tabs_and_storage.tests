@@ -162,7 +162,7 @@ test "a tap that brings in another tab's larger office scrolls to its system the
   save_unheard(tab, "{List.filled_by(19, place => "Rack {place}").join("\n")}\nPower", [])
   restore(tab, ["Power"])
   name = tab.bounding_box(css(".part .name", text: "Power"))
-  expect is_within(name, tab.bounding_box(css(".window")))
+  expect is_within(name, tab.bounding_box(css(".pane")))
 }
 
 test "whatever a tab has missed, and even if it can't save, it names a correction only if it made one" {

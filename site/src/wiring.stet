@@ -7,9 +7,9 @@
 // its way.
 import ./office { Office, System }
 
-// The sample office fills a sheet of this size, whose corner is above and left of its first box.
-pub const sheet_width = 372
-pub const sheet_height = 148
+// The sample office fills a board of this size, whose corner is above and left of its first box.
+pub const board_width = 372
+pub const board_height = 148
 pub const margin = 4
 pub const top_margin = 14
 

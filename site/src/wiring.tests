@@ -27,14 +27,14 @@ fn boxes_at(layout: Layout, point: Point) -> List<System> {
   found
 }
 
-fn expect_on_the_sheet(layout: Layout, x: Int, y: Int) {
+fn expect_on_the_board(layout: Layout, x: Int, y: Int) {
   expect 0 < x + margin < layout.width and 0 < y + top_margin < layout.height
 }
 
 fn expect_boxes_apart(layout: Layout) {
   for place, one in layout.frames {
-    expect_on_the_sheet(layout, one.x, one.y)
-    expect_on_the_sheet(layout, one.x + one.width, one.y + one.height)
+    expect_on_the_board(layout, one.x, one.y)
+    expect_on_the_board(layout, one.x + one.width, one.y + one.height)
     for other in layout.frames[..place] {
       expect other.x + other.width < one.x or other.y + other.height < one.y
     }
@@ -73,16 +73,16 @@ fn expect_well_drawn(office: Office) {
   // Each wire touches the edges of its own two boxes, and no other box.
   for wire in layout.wires {
     expect trail(wire).flat_map(point => boxes_at(layout, point)) == [wire.from, wire.to]
-    for bend in wire.points { expect_on_the_sheet(layout, bend.x, bend.y) }
+    for bend in wire.points { expect_on_the_board(layout, bend.x, bend.y) }
   }
 
   _ = crossings(layout)
 }
 
-test "the sample fills the sheet, with just one crossing, and a dot wherever a wire branches" {
+test "the sample fills the board, with just one crossing, and a dot wherever a wire branches" {
   expect_well_drawn(sample_office)
   layout = Layout(sample_office)
-  expect (layout.width, layout.height) == (sheet_width, sheet_height)
+  expect (layout.width, layout.height) == (board_width, board_height)
   expect (layout.wires.size, crossings(layout)) == (15, 1)
   dots = layout.wires.flat_map(wire => wire.junctions.map(dot => (dot.x, dot.y)))
   expect Set.of(dots) == Set.of([(76, 65), (82, 112), (180, 65), (186, 112), (278, 112)])

@@ -77,7 +77,7 @@ window.probes = (() => {
   }
 
   function* diagramFaults() {
-    const [pane, circuit] = all(".window, .circuit");
+    const [pane, circuit] = all(".pane, .circuit");
     pane.scrollTo(0, 0);
     const shows = box => boxOf(box).height >= 20 && isInSight(box);
     if (!all(".part rect").some(box => shows(box) && isClearOf(box, ".controls, .notice"))) {
