@@ -9,6 +9,7 @@ import ./diagram { Diagram }
 import ./dock { Dock, Section }
 import ./fix_list { FixList }
 import ./logbook { Logbook }
+import ./new_drill { NewDrillQuestion }
 import ./notice { Notice }
 import ./offline_copy { BrowserOfflineCopy, OfflineCopy }
 import ./scoreboard { Scoreboard }
@@ -63,6 +64,6 @@ view Page() {
       <Dock section={edit @section}/>
     </div>
     <toasts.ToastList/>
-    <dialog.ConfirmDialog/>
+    <NewDrillQuestion/>
   </main>
 }

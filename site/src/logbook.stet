@@ -4,6 +4,7 @@ import icons { Icon }
 import locale
 import ./corrector { Corrector }
 import ./drill { Entry, LogLine }
+import ./new_drill
 import ./office_editor { OfficeEditor }
 import ./picker { ItemIcon }
 import ./readiness { Readiness }
@@ -38,7 +39,7 @@ pub view Logbook() {
     <button
       class="push caps"
       disabled={session.current.entries.is_empty()}
-      on.click={await session.offer_new_drill()}
+      on.click={await new_drill.offer()}
     >
       <Icon name={icons.rotate_ccw}/>"New drill"
     </button>

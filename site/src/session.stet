@@ -2,7 +2,6 @@
 // saved at once. Two things follow from those changes, and so are here too: the words that say what
 // Undo or a correction did, and Undo's pause.
 import storage
-import widgets/dialog
 import ./drill { Drill, LogLine, Tap }
 import ./office { System }
 import ./office_text
@@ -96,16 +95,5 @@ pub fn save_office(typed: Str) fails Refusal {
   announce.stop()
 }
 
-pub fn offer_new_drill() {
-  has_agreed = await dialog.confirm(
-    "Start a new drill?",
-    detail: "This clears the scores, the fixes and the log, and Undo won't bring them back.",
-    accept: "Clear it all",
-    decline: "Keep this drill",
-    is_destructive: true,
-  )
-
-  if has_agreed { erase() }
-}
-
-fn erase() { change(it => Drill(it.office)) }
+// A claim in app.stet allows this only after she has said yes.
+pub fn erase() { change(it => Drill(it.office)) }
