@@ -1,4 +1,5 @@
 @import "stet/look";
+@import "./layouts.css";
 
 @palette { color: #b8261b; gray: warm; buttons: ink }
 
@@ -20,40 +21,6 @@
   --radius: 5px;
   --font-heading: "Avenir Next Condensed", "Roboto Condensed", sans-serif-condensed, "Arial Narrow",
     "Liberation Sans Narrow", sans-serif;
-}
-
-/* The window alone decides the layout and the diagram's size, so those and every @media are in px.
-   All else is in rem, and follows the browser's font for as long as the layout has room for it.
-   The buttons need a column that's 17.5rem wide, and an upright page has to be 31rem high. */
-:root {
-  --largest-font: min(100vw / 17.5, 100svh / 31);
-  font-size: min(1rem, max(16px, var(--largest-font)));
-
-  /* The most crowded rows count in this, which stops growing sooner. */
-  --snug-rem: min(1rem, max(16px, 100cqw / 20));
-}
-
-/* On a sideways phone, the buttons and whatever they open have a column beside the scores. */
-@media (min-width: 520px) and (orientation: landscape) {
-  :root {
-    --controls-width: clamp(min(320px, 100vw - 240px), 42vw, 512px);
-    --readout-width: calc(100vw - var(--controls-width));
-    --rems-across-readout: 15;
-
-    /* The diagram is 0.4 times as high as it's wide, and the scores and its legend need the rest. */
-    --rems-round-diagram: 9;
-    --largest-font: min(
-      var(--controls-width) / 17.5,
-      var(--readout-width) / var(--rems-across-readout),
-      100svh / 16.5,
-      (100svh - 0.4 * var(--readout-width)) / var(--rems-round-diagram)
-    );
-  }
-}
-
-/* A desktop has larger scores, and a larger legend. */
-@media (min-width: 960px) and (min-height: 576px) {
-  :root { --rems-across-readout: 29; --rems-round-diagram: 17 }
 }
 
 body {

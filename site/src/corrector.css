@@ -4,11 +4,13 @@
   display: grid;
   grid-template-rows: auto minmax(0, 1fr) auto;
   gap: 0;
-  max-height: min(100dvh - 12rem, 28rem) !important;
-  margin-bottom: 5.5rem !important;
+  max-height: min(100dvh - 12rem, 28rem);
   padding: 0.6rem 0.75rem 0.3rem;
   border-block: 4px solid var(--ink);
   border-radius: var(--radius);
+
+  /* Stet's sheet sets its margins in a style attribute, which only !important overrides. */
+  margin-bottom: 5.5rem !important;
 }
 
 header { display: block; margin: 0 0 0.3rem; overflow-wrap: anywhere }
@@ -47,21 +49,21 @@ h2 { margin: 0; font-size: 1.1rem; letter-spacing: 0 }
 .cancel { width: 100%; min-height: 3rem; margin: 0.2rem 0 0 }
 
 /* On a sideways phone the scores are beside it, and Cancel goes up to leave room for the systems. */
-@media (min-width: 520px) and (orientation: landscape) {
-  @container page (max-height: 32rem) {
-    .corrector {
-      grid-template: auto minmax(0, 1fr) / minmax(0, 1fr) auto;
-      max-height: calc(100dvh - 5.5rem) !important;
-      padding-block: 0.3rem 0;
-    }
-
-    .choices { grid-column: 1 / 3 }
-    .cancel { grid-area: 1 / 2; margin: 0 }
-    .corrector:global(.mirrored) { grid-template-columns: auto minmax(0, 1fr) }
-    .corrector:global(.mirrored) .cancel { grid-column: 1 }
+@container sideways (max-height: 32rem) {
+  .corrector {
+    grid-template: auto minmax(0, 1fr) / minmax(0, 1fr) auto;
+    max-height: calc(100dvh - 5.5rem);
+    padding-block: 0.3rem 0;
   }
 
-  @media (max-height: 512px) {
+  .choices { grid-column: 1 / 3 }
+  .cancel { grid-area: 1 / 2; margin: 0 }
+  .corrector:global(.mirrored) { grid-template-columns: auto minmax(0, 1fr) }
+  .corrector:global(.mirrored) .cancel { grid-column: 1 }
+}
+
+@media (max-height: calc(32 * 16px)) {
+  @container sideways (width > 0) {
     h2 { font-size: 0.95rem }
   }
 }

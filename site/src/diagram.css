@@ -107,11 +107,11 @@ i {
   from { stroke-dashoffset: 1 }
 }
 
-@media (min-width: 520px) and (orientation: landscape) {
+@container sideways (width > 0) {
   figure { border-bottom: 0 }
 }
 
-@media (min-width: 960px) and (min-height: 576px) {
+@container desktop (width > 0) {
   figure { gap: 1.5rem; padding: 1rem 20px }
   figcaption { justify-content: center; gap: 0 1.5rem; font-size: 0.9rem }
 }

@@ -24,6 +24,6 @@
     linear-gradient(to top, var(--shade), transparent) bottom / 100% 12px no-repeat;
 }
 
-@media (min-width: 520px) and (orientation: landscape) {
+@container sideways (width > 0) {
   .board { max-height: none }
 }

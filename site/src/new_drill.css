@@ -27,7 +27,7 @@
   :global(dialog.confirm > .confirm-buttons) { order: -1; margin-block: 0 0.5rem }
 }
 
-@media (min-width: 520px) and (orientation: landscape) {
+@container sideways (width > 0) {
   :global(dialog.confirm) {
     width: calc(var(--controls-width) - 1rem);
     max-width: none;

@@ -50,22 +50,23 @@ h2 {
   margin: 0.6rem 0 0;
 }
 
+/* In a low window the examples go. */
 @container page (max-height: 38rem) {
   .push { min-height: 3.75rem }
   .push small { display: none }
 }
 
+@media (max-height: calc(38 * 16px)) {
+  h2 { font-size: 1rem }
+}
+
+/* In a lower one, each icon goes beside its word, and the sheet may take the whole height. */
 @container page (max-height: 22rem) {
-  .picker { max-height: 100dvh !important; padding-block: 0.4rem 0 }
+  .picker { max-height: 100dvh; padding-block: 0.4rem 0 }
   .push { flex-direction: row; gap: 0.4rem; min-height: 3.25rem }
   .push b { font-size: max(1rem, 1.15 * 16px) }
 }
 
-/* These go by the window, so that a larger font never makes them smaller. */
-@media (max-height: 608px) {
-  h2 { font-size: 1rem }
-}
-
-@media (max-height: 352px) {
+@media (max-height: calc(22 * 16px)) {
   .push b { font-size: 1rem }
 }

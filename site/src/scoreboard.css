@@ -87,7 +87,7 @@ i.lit { background: var(--lit) }
   from { translate: 0 45%; opacity: 0 }
 }
 
-@media (min-width: 960px) and (min-height: 576px) {
+@container desktop (width > 0) {
   header { padding: 1.1rem 1.5rem 1.4rem }
   h1 { margin-bottom: 0.7rem; font-size: 1.6rem }
   dl { gap: 1rem }
