@@ -4,8 +4,9 @@ import locale
 import widgets/dialog
 import widgets/toasts
 import ./copier { Copier }
+import ./forecast { Advice }
 import ./picker { ItemIcon }
-import ./report { Advice, Report }
+import ./report { Report }
 import ./session
 
 pub view FixList() {
@@ -20,7 +21,7 @@ pub view FixList() {
       <ol>
         for advice in @findings.advice { <FixCard advice={advice}/> }
       </ol>
-      if @findings.unrestored is some(sentence) { <p class="unrestored">{sentence}</p> }
+      if @findings.closing is some(sentence) { <p class="unrestored">{sentence}</p> }
     }
   </div>
   if session.current.entries.first() is some(first) {
@@ -32,12 +33,12 @@ view FixCard(advice: Advice) {
   <li class="fix">
     <header>
       <span class="callout">"{advice.number}"</span>
-      <h3 class="caps">{advice.headline(session.office)}</h3>
+      <h3 class="caps">{report.headline(advice, session.office)}</h3>
       <b class="damage caps">"{advice.fix.damage(session.office)} out"</b>
     </header>
-    <p class="remedy"><ItemIcon item={advice.fix.item}/>{advice.remedy()}</p>
-    <p class="loss">{advice.loss(session.office)}</p>
-    <p class="outlook">{advice.outlook(session.office)}</p>
+    <p class="remedy"><ItemIcon item={advice.fix.item}/>{report.remedy(advice)}</p>
+    <p class="loss">{report.loss(advice, session.office)}</p>
+    <p class="outlook">{report.outlook(advice, session.office)}</p>
   </li>
 }
 

@@ -1,7 +1,5 @@
 // Turns a drill's borrowings into a list of fixes, with the most damaging first.
-import ./brief {
-  damage_of, outranks, score_after, times_borrowed, was_borrowed_first, would_be_back,
-}
+import ./brief { damage_of, outranks, was_borrowed_first }
 import ./drill { Drill, Item, Tap }
 import ./office { Office, System }
 
@@ -58,43 +56,4 @@ fn needed(drill: Drill) -> List<Fix> {
   }
 
   fixes
-}
-
-// What the real score would have been if every fix had been made but the `remaining` ones.
-pub fn score_with_only(drill: Drill, remaining: [Fix]) -> Int {
-  drill.office.systems.count(system => survives(drill, remaining, system))
-}
-
-fn survives(drill: Drill, remaining: [Fix], system: System) -> Bool {
-  drill.office.foundations(system).all(base => {
-    drill.is_restored(base) and not remaining.any(fix => fix.system == base)
-  })
-}
-
-// The code leaves the lower fixes undone, where the report speaks of making the upper ones.
-pub proof fn forecast_is_the_score_after_fixing(drill: Drill, done: Int) {
-  require 0 <= done <= ranked(drill).size
-
-  spec made = ranked(drill)[..done]
-  spec remaining = ranked(drill)[done..]
-  claim score_with_only(drill, remaining) == score_after(drill, made)
-
-  // That's the same, since each borrowing is in just one of the two parts.
-  prove every fix: Fix {
-    remaining.has(fix) == (times_borrowed(drill, fix) > 0 and not made.has(fix))
-  }
-
-  prove every system in drill.office.systems {
-    survives(drill, remaining, system) == would_be_back(drill, made, system)
-  } by {
-    survivors_would_be_back(drill, made, remaining, system)
-  }
-}
-
-proof fn survivors_would_be_back(drill: Drill, made: [Fix], remaining: [Fix], system: System) {
-  require every fix: Fix {
-    remaining.has(fix) == (times_borrowed(drill, fix) > 0 and not made.has(fix))
-  }
-
-  claim survives(drill, remaining, system) == would_be_back(drill, made, system)
 }

@@ -1,8 +1,5 @@
-import ./drills_and_offices {
-  Pick, Place, borrowed, drill_of, restore_all, restore_all_but, taps_of,
-}
+import ./drills_and_offices { borrowed, drill_of, restore_all }
 import ./sample { sample_office }
-import ./score
 
 fn ranking(taps: [Tap]) -> List<Text> {
   ranked(drill_of(taps))
@@ -31,17 +28,4 @@ test "tied fixes keep the order of their first borrowings, and not that of the s
     borrowed("Help desk", :key), borrowed("Payroll", :key),
   ]
   expect ranking(taps) == ["payroll key 1", "web shop key 1", "help desk key 1"]
-}
-
-test "a forecast is the score of the same drill without those borrowings" (
-  skipped: Place?,
-  extra: List<Pick>,
-) {
-  taps = restore_all_but(if skipped is some(place) { [place] } else { [] }) + taps_of(extra)
-  fixes = ranked(drill_of(taps))
-  for done in 0..=fixes.size {
-    avoided = fixes[..done].map(fix => Tap.borrowed(fix.system, fix.item))
-    rerun = drill_of(taps.filter(tap => not avoided.has(tap)))
-    expect score_with_only(drill_of(taps), fixes[done..]) == score.real(rerun)
-  }
 }
