@@ -34,7 +34,7 @@ view FixCard(advice: Advice) {
     <header>
       <span class="callout">"{advice.number}"</span>
       <h3 class="caps">{report.headline(advice, session.office)}</h3>
-      <b class="damage caps">"{advice.fix.damage(session.office)} out"</b>
+      <b class="damage caps">"{advice.struck_out.size} out"</b>
     </header>
     <p class="remedy"><ItemIcon item={advice.fix.item}/>{report.remedy(advice)}</p>
     <p class="loss">{report.loss(advice, session.office)}</p>

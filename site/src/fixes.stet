@@ -8,7 +8,7 @@ pub data Fix { system: System, item: Item }
 
 // How many systems the borrowing strikes out. Those that weren't restored are counted too, since
 // they'd be just as lost in a real disaster.
-pub fn Fix.damage(self, office: Office) -> Int {
+fn Fix.damage(self, office: Office) -> Int {
   claim result == damage_of(office, self)
 
   office.fallout(@system).size
@@ -18,10 +18,6 @@ pub fn Fix.damage(self, office: Office) -> Int {
 // the one that was borrowed first.
 pub fn ranked(drill: Drill) -> List<Fix> {
   claim is_permutation(result, needed(drill))
-  claim every i in 1..result.size {
-    result[i - 1].damage(drill.office) >= result[i].damage(drill.office)
-  }
-
   claim every later in 0..result.size {
     every earlier in 0..later { outranks(drill, result[earlier], result[later]) }
   }
