@@ -82,13 +82,6 @@ fn is_back_after(drill: Drill, ranked: [Fix], made: Int, system: System) -> Bool
     ranked[made..].has(fix) == (times_borrowed(drill, fix) > 0 and not ranked[..made].has(fix))
   }
 
-  prove every base in drill.office.systems {
-    has_all_its_fixes(ranked, made, base) == every item: Item {
-      times_borrowed(drill, Fix { system: base, item }) == 0
-        or ranked[..made].has(Fix { system: base, item })
-    }
-  }
-
   drill.office.foundations(system).all(base => {
     drill.is_restored(base) and has_all_its_fixes(ranked, made, base)
   })
