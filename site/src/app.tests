@@ -1,8 +1,33 @@
 import test_tabs { css, open_tab, role }
 import ./drills_and_offices { borrowed, drill_of, restored }
-import ./page_steps { restore, save_elsewhere, scores, tap_at, undo }
+import ./page_steps { borrow, restore, save_elsewhere, save_office, scores, tap_at, undo }
 
 with test_tabs
+
+test "the drill in README.md goes as it says" {
+  tab = open_tab("/")
+  save_office(tab, "SAN / Hosts: SAN / Email: Hosts / Phones")
+  tab.click("Systems")
+  restore(tab, ["SAN", "Hosts", "Phones"])
+  expect scores(tab) == ["3", "3"]
+  borrow(tab, "Hosts", "Password")
+  expect scores(tab) == ["3", "2"]
+  expect tab.texts(css(".part:has(.strike) .name")) == ["Hosts", "Email"]
+  for label in ["Fixes", "Copy the list"] { tab.click(label) }
+  expect tab.copied() == """
+    Restore drill, Mar 1, 2027
+    3 of 4 systems running, and 2 would really have come back. The team borrowed once.
+
+    Fixes, most damaging first:
+
+    1. Hosts: password borrowed once
+       Seal its passwords in a break-glass envelope held off site.
+       Strikes out Hosts and Email.
+       Real score after fix 1: 3 of 4.
+
+    Not restored, so still unproven: Email.
+    """
+}
 
 test "a system counts as really back only once all that it relies on is" {
   tab = open_tab("/")
